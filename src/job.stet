@@ -1,0 +1,149 @@
+// The job that a supervisor enters, and the reasons for refusing one.
+//
+// The ranges are far wider than any cutting room needs. They keep the model's arithmetic finite.
+import json { Json }
+import unicode
+
+pub type Meters = Decimal(3)
+pub type Millimeters = Decimal(1)
+pub type Tolerance = Millimeters where 0.1 <= it <= 1000
+pub type LayerCount = Int where 1 <= it <= 100_000
+
+type Name = Text where not it.is_blank(), "can't be blank"
+type Position = Meters where 0 <= it <= 1000
+type Length = Meters where 0.001 <= it <= 1000
+type Tension = F64 where 0.001 <= it <= 100_000.0
+type Friction = F64 where 0.001 <= it <= 10.0
+type Weight = F64 where 1.0 <= it <= 10_000.0
+type Minutes = F64 where 0.01 <= it <= 1_000_000.0
+type Hours = Int where 1 <= it <= 10_000
+type Gauge = F64 where 1.0 <= it <= 100_000.0
+
+// The distance between a swatch's marks, some minutes after its load was taken off.
+pub data Reading { minutes: Minutes, mm: Gauge }
+
+pub data RecoveryTest {
+  tension_n_per_m: Tension,
+  stretched_mm: Gauge,
+  relaxed_mm: Gauge,
+  readings: List<Reading>,
+}
+
+pub data Roll {
+  name: Name,
+  weight_gsm: Weight,
+  layers: LayerCount,
+
+  // This may be left out, so that the roll is refused by its name and not by its place in the file.
+  recovery_tests: List<RecoveryTest> = [],
+}
+
+pub data Piece { name: Name, start_m: Position, length_m: Length, tolerance_mm: Tolerance? = none }
+
+pub data Job {
+  table_length_m: Length,
+  spreading_tension_n_per_m: Tension,
+  tolerance_mm: Tolerance,
+  max_stack_layers: LayerCount,
+  max_wait_hours: Hours = 48,
+  minutes_per_layer: Minutes = 1.0,
+  table_friction: Friction = 0.3,
+  layer_friction: Friction = 0.6,
+  rolls: List<Roll>,
+  pieces: List<Piece>,
+}
+
+Job is Json
+
+pub table TestFault | message: Str {
+  too_few_readings  | "it needs at least three readings"
+  no_stretch        | "stretched_mm has to be more than relaxed_mm"
+  reading_too_long  | "a reading is longer than stretched_mm"
+  reading_too_short | "a reading is shorter than relaxed_mm"
+}
+
+pub type Refusal =
+  | unreadable(Text)
+  | untested(rolls: List<Text>)
+  | bad_test(roll: Text, number: Int, fault: TestFault)
+  | no_rolls
+  | no_pieces
+  | repeated_roll(Text)
+  | repeated_piece(Text)
+  | off_table(piece: Text)
+
+pub fn Refusal.message(self) -> Text {
+  match self {
+    :unreadable(reason) => reason
+    :untested(rolls) => {
+      noun = if rolls.size == 1 { "roll" } else { "rolls" }
+      "no recovery test for {noun} {rolls.map(name => json.quote(name)).join(", ")}"
+    }
+    :bad_test(roll, number, fault) =>
+      "recovery test {number} of roll {json.quote(roll)}: {fault.message}"
+    :no_rolls => "the job has no rolls"
+    :no_pieces => "the job has no pieces"
+    :repeated_roll(name) => "two rolls are named {json.quote(name)}"
+    :repeated_piece(name) => "two pieces are named {json.quote(name)}"
+    :off_table(piece) => "piece {json.quote(piece)} runs past the end of the table"
+  }
+}
+
+pub fn read(source: [u8]) -> Job {
+  claim if succeeds {
+    every roll in result.rolls { not roll.recovery_tests.is_empty() }
+  }
+
+  // The lenient reader goes first, so that a roll whose tests are null is refused by name too.
+  job = json.decode<Job>(source) catch e { fail Refusal.unreadable("{e}") }
+  untested = untested_rolls(job.rolls)
+  if not untested.is_empty() { fail Refusal.untested(untested) }
+
+  _ = json.decode_strict<Job>(source) catch e { fail Refusal.unreadable("{e}") }
+  check_rolls(job.rolls)
+  check_pieces(job.pieces, job.table_length_m)
+  job
+}
+
+fn untested_rolls(rolls: [Roll]) -> List<Text> {
+  claim every roll in rolls {
+    if roll.recovery_tests.is_empty() { result.has(roll.name) }
+  }
+
+  claim every name in result {
+    any roll in rolls { roll.name == name and roll.recovery_tests.is_empty() }
+  }
+
+  rolls.filter(roll => roll.recovery_tests.is_empty()).map(roll => roll.name)
+}
+
+fn check_rolls(rolls: [Roll]) {
+  if rolls.is_empty() { fail Refusal.no_rolls }
+
+  var names = Set<Text>()
+  for roll in rolls {
+    if not names.add(unicode.name_key(roll.name)) { fail Refusal.repeated_roll(roll.name) }
+    for index, swatch in roll.recovery_tests {
+      if swatch.fault() is some(fault) { fail Refusal.bad_test(roll.name, index + 1, fault) }
+    }
+  }
+}
+
+fn RecoveryTest.fault(self) -> TestFault? {
+  if @readings.size < 3 { return :too_few_readings }
+  if @stretched_mm <= @relaxed_mm { return :no_stretch }
+  if @readings.any(reading => reading.mm > @stretched_mm) { return :reading_too_long }
+  if @readings.any(reading => reading.mm < @relaxed_mm) { return :reading_too_short }
+  none
+}
+
+// Pieces may overlap along the table, since they can lie side by side across it.
+fn check_pieces(pieces: [Piece], table_length_m: Length) {
+  if pieces.is_empty() { fail Refusal.no_pieces }
+
+  var names = Set<Text>()
+  for piece in pieces {
+    if not names.add(unicode.name_key(piece.name)) { fail Refusal.repeated_piece(piece.name) }
+    if piece.start_m + piece.length_m > table_length_m { fail Refusal.off_table(piece.name) }
+  }
+}

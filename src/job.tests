@@ -1,0 +1,64 @@
+import ./samples { jersey_test, job_json, roll_json }
+
+fn refusal_of(source: Str) -> Text {
+  _ = read(source) catch refusal { return refusal.message() }
+  "accepted"
+}
+
+fn refusal_with(before: Str, after: Str) -> Text {
+  refusal_of(job_json([roll_json("navy", 2)]).replace(before, after))
+}
+
+test "a job is read, with defaults for what it leaves out" {
+  job = read(job_json([roll_json("navy", 2)]))
+  expect job.rolls[0].layers == 2 and job.rolls[0].recovery_tests[0].readings.size == 5
+  expect job.pieces.map(piece => piece.name) == ["front", "back"]
+  expect (job.table_friction, job.layer_friction, job.minutes_per_layer) == (0.3, 0.6, 1.0)
+}
+
+test "every roll without a test is named, whether its list is empty, null or missing" {
+  bare = `{"name": "gray", "weight_gsm": 180, "layers": 1}`
+  expect refusal_of(job_json([bare])) == `no recovery test for roll "gray"`
+  expect refusal_with("[{jersey_test}]", "null") == `no recovery test for roll "navy"`
+  expect refusal_of(job_json([roll_json("red", 1, ""), roll_json("navy", 2), bare]))
+    == `no recovery test for rolls "red", "gray"`
+}
+
+test "a test that can't be right is refused by its roll's name" {
+  start = `recovery test 1 of roll "navy": `
+  expect refusal_with("530", "500") == start + "stretched_mm has to be more than relaxed_mm"
+  expect refusal_with("515", "531") == start + "a reading is longer than stretched_mm"
+  expect refusal_with("500.5", "499") == start + "a reading is shorter than relaxed_mm"
+
+  empty = `{"tension_n_per_m": 20, "stretched_mm": 530, "relaxed_mm": 500, "readings": []}`
+  expect refusal_with(jersey_test, "{jersey_test}, {empty}")
+    == `recovery test 2 of roll "navy": it needs at least three readings`
+}
+
+test "a piece may reach the end of the table, but not pass it" {
+  expect refusal_with("1.6", "3.25") == "accepted"
+  expect refusal_with("1.6", "3.251") == `piece "back" runs past the end of the table`
+}
+
+test "names have to tell rolls and pieces apart" {
+  expect refusal_with("back", "Front") == `two pieces are named "Front"`
+  expect refusal_of(job_json([roll_json("a", 1), roll_json("a", 1)])) == `two rolls are named "a"`
+}
+
+test "a job needs rolls and pieces" {
+  expect refusal_of(job_json([])) == "the job has no rolls"
+  expect check_pieces([], 4) fails :no_pieces
+}
+
+test "a misspelled field or a number out of range is refused by its path" {
+  expect refusal_with("max_wait_hours", "max_wait").contains("max_wait")
+  expect refusal_with(`"layers": 2`, `"layers": 0`).contains("rolls[0].layers")
+  expect refusal_with("180", each("-1", "1e999", `"NaN"`)).contains("rolls[0].weight_gsm")
+}
+
+test "damaged input is read or refused" (position: u16, new_byte: u8?) {
+  var input = job_json([roll_json("navy", 2)]).into_bytes()
+  index = Int(position) % input.size
+  if new_byte is some(byte) { input[index] = byte } else { input.truncate(index) }
+  _ = read(input) catch refusal { expect not refusal.message().is_empty() }
+}

@@ -1,0 +1,23 @@
+// Jobs that several modules' tests share.
+
+pub const jersey_test = `
+  {"tension_n_per_m": 20, "stretched_mm": 530, "relaxed_mm": 500, "readings": [
+    {"minutes": 1, "mm": 515}, {"minutes": 10, "mm": 512}, {"minutes": 60, "mm": 507.5},
+    {"minutes": 240, "mm": 503.5}, {"minutes": 1440, "mm": 500.5}]}
+  `
+
+pub fn roll_json(name: Str, layers: Int, recovery_test: Str = jersey_test) -> Text {
+  `{"name": "NAME", "weight_gsm": 180, "layers": LAYERS, "recovery_tests": [TEST]}`
+    .replace("NAME", name)
+    .replace("LAYERS", "{layers}")
+    .replace("TEST", recovery_test)
+}
+
+const job_template = `
+  {"table_length_m": 4, "spreading_tension_n_per_m": 10, "tolerance_mm": 4, "max_stack_layers": 3,
+    "max_wait_hours": 12, "rolls": [ROLLS], "pieces": [
+    {"name": "front", "start_m": 0.2, "length_m": 0.7},
+    {"name": "back", "start_m": 1.6, "length_m": 0.75}]}
+  `
+
+pub fn job_json(rolls: [Text]) -> Text { job_template.replace("ROLLS", rolls.join(", ")) }
