@@ -1,0 +1,71 @@
+// Divides an order's layers into stacks. Layers are counted from 0, in the order of the rolls.
+
+// The layers from `start`, which is at the bottom, up to but not including `end`.
+pub data Stack { start: Size, end: Size }
+
+pub fn Stack.height(self) -> Int { @end - @start }
+
+pub type Split { pub readonly layer_count: Size = 0, pub readonly stacks: List<Stack> = [] }
+  // Each layer of the order is in exactly one stack, and no stack has any other layer.
+  claim every layer in 0..@layer_count {
+    @stacks.count(stack => stack.start <= layer < stack.end) == 1
+  }
+  claim every stack in @stacks { stack.start < stack.end <= @layer_count }
+
+pub fn Split.tallest(self) -> Int { @stacks.map(stack => stack.height()).max() else 0 }
+
+pub spec fn Split.fits(self, layer_count: Int, max_height: Int) -> Bool {
+  @layer_count == layer_count and every stack in @stacks { stack.end - stack.start <= max_height }
+}
+
+// The splits that are worth trying, with the fewest stacks first. For each height, there's one that
+// stacks rolls on each other, and one that keeps them apart, since one roll can hold another back.
+pub fn candidates(roll_layers: [Size], max_height: Size) -> List<Split> {
+  require max_height >= 1
+
+  claim not result.is_empty()
+  claim every split in result { split.fits(roll_layers.sum(), max_height) }
+  claim every later in 0..result.size {
+    every earlier in 0..later { result[earlier].stacks.size <= result[later].stacks.size }
+  }
+
+  total = roll_layers.sum()
+  var splits: List<Split> = [evenly([total], max_height)]
+  for height in reverse 1..=min(max_height, total) {
+    splits.push_unique(evenly([total], height))
+    splits.push_unique(evenly(roll_layers, height))
+  }
+
+  splits.sorted_by(split => split.stacks.size)
+}
+
+// Divides each run of layers into as few stacks as it can, whose heights differ by at most one.
+pub fn evenly(runs: [Size], max_height: Size) -> Split {
+  require max_height >= 1
+
+  claim result.fits(runs.sum(), max_height)
+
+  var split = Split {}
+  for index, run in runs {
+    invariant split.fits(runs[..index].sum(), max_height)
+
+    var left = run
+    while left > 0 {
+      invariant split.fits(runs[..index].sum() + run - left, max_height)
+
+      height = left.ceil_div(left.ceil_div(max_height))
+      split.add_stack(height)
+      left -= height
+    }
+  }
+
+  split
+}
+
+fn Split.add_stack(edit self, height: Size) {
+  require height >= 1
+
+  end = @layer_count + height
+  @stacks.push(Stack { start: @layer_count, end })
+  @layer_count = end
+}
