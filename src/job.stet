@@ -16,7 +16,7 @@ type Tension = F64 where 0.001 <= it <= 100_000.0
 type Friction = F64 where 0.001 <= it <= 10.0
 type Weight = F64 where 1.0 <= it <= 10_000.0
 type Minutes = F64 where 0.01 <= it <= 1_000_000.0
-type Hours = Int where 1 <= it <= 10_000
+pub type Hours = Int where 1 <= it <= 10_000
 type Gauge = F64 where 1.0 <= it <= 100_000.0
 
 // The distance between a swatch's marks, some minutes after its load was taken off.
@@ -66,6 +66,7 @@ pub type Refusal =
   | unreadable(Text)
   | untested(rolls: List<Text>)
   | bad_test(roll: Text, number: Int, fault: TestFault)
+  | overstretched(roll: Text)
   | no_rolls
   | no_pieces
   | repeated_roll(Text)
@@ -81,6 +82,8 @@ pub fn Refusal.message(self) -> Text {
     }
     :bad_test(roll, number, fault) =>
       "recovery test {number} of roll {json.quote(roll)}: {fault.message}"
+    :overstretched(roll) =>
+      "the spreading tension would more than double the length of roll {json.quote(roll)}"
     :no_rolls => "the job has no rolls"
     :no_pieces => "the job has no pieces"
     :repeated_roll(name) => "two rolls are named {json.quote(name)}"

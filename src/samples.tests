@@ -6,6 +6,11 @@ pub const jersey_test = `
     {"minutes": 240, "mm": 503.5}, {"minutes": 1440, "mm": 500.5}]}
   `
 
+pub const stable_test = `
+  {"tension_n_per_m": 20, "stretched_mm": 505, "relaxed_mm": 500, "readings": [
+    {"minutes": 1, "mm": 501}, {"minutes": 30, "mm": 500.4}, {"minutes": 1440, "mm": 500}]}
+  `
+
 pub fn roll_json(name: Str, layers: Int, recovery_test: Str = jersey_test) -> Text {
   `{"name": "NAME", "weight_gsm": 180, "layers": LAYERS, "recovery_tests": [TEST]}`
     .replace("NAME", name)

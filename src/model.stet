@@ -1,0 +1,116 @@
+// Runs a job's stacks through the simulation, and records what cutting them would give.
+import ./job { Hours, Job, Millimeters, Refusal }
+import ./recovery
+import ./split { Split, Stack }
+import ./spread { Cloth, Setup, Spread }
+
+// Beyond this, a unit is probably wrong, and linear springs would say nothing about the fabric.
+const max_strain = 1.0
+
+pub type Model {
+  pub readonly job: Job,
+
+  // One for each of the job's rolls.
+  pub readonly cloths: List<Cloth>,
+
+  // For each layer of the order, the index of its roll.
+  pub readonly layer_rolls: List<Size>,
+
+  // The waits that are tried, in minutes from when a stack's top layer is let go.
+  pub readonly waits: List<Int>,
+}
+
+// What one layer gives when it's cut. `shrinkage` has an entry for each of the job's pieces.
+pub data CutLayer { layer: Size, draw_in: Millimeters, shrinkage: List<Millimeters> }
+
+// What cutting after a wait gives.
+pub data Cut { minutes: Int, layers: List<CutLayer> }
+
+pub fn Model.new(take job: Job) -> Model {
+  var cloths = List<Cloth>(), layer_rolls = List<Size>()
+  for index, roll in job.rolls {
+    fabric = recovery.fit(roll.recovery_tests)
+    if fabric.settled_strain(job.spreading_tension_n_per_m) > max_strain {
+      fail Refusal.overstretched(roll.name)
+    }
+
+    cloths.push(Cloth { fabric, weight_gsm: roll.weight_gsm })
+    layer_rolls.grow_by(roll.layers, index)
+  }
+
+  waits = waits_up_to(job.max_wait_hours)
+  Model { job, cloths, layer_rolls, waits }
+}
+
+// Returns a cut of the whole order for each wait. Every stack has a table to itself.
+pub fn Model.forecast(self, split: Split) -> List<Cut> {
+  var cuts = @waits.map(minutes => Cut { minutes, layers: [] })
+  for stack in split.stacks {
+    for index, cut in @forecast_stack(stack) { cuts[index].layers.extend(cut.layers) }
+  }
+
+  cuts
+}
+
+// Returns a cut of this stack for each wait.
+pub fn Model.forecast_stack(self, stack: Stack) -> List<Cut> {
+  var pile = Spread(Setup {
+    table_length: F64(@job.table_length_m),
+    tension: @job.spreading_tension_n_per_m,
+    table_friction: @job.table_friction,
+    layer_friction: @job.layer_friction,
+  })
+
+  for layer in stack.start..stack.end {
+    if layer > stack.start { pile.rest(@job.minutes_per_layer) }
+    pile.lay(@cloths[@layer_rolls[layer]])
+  }
+
+  var cuts = List<Cut>(), rested = 0
+  for minutes in @waits {
+    pile.rest(F64(minutes - rested))
+    rested = minutes
+    layers = List.filled_by(stack.height(), level => @cut_layer(pile, stack, level))
+    cuts.push(Cut { minutes, layers })
+  }
+
+  cuts
+}
+
+fn Model.cut_layer(self, pile: Spread, stack: Stack, level: Size) -> CutLayer {
+  CutLayer {
+    layer: stack.start + level,
+    draw_in: rounded_outward(pile.draw_in(level)),
+    shrinkage: @job.pieces.map(piece => {
+      rounded_outward(
+        pile.shrinkage(level, F64(piece.start_m), F64(piece.start_m + piece.length_m))
+      )
+    }),
+  }
+}
+
+// Rounds away from zero, so that rounding never brings a piece within its tolerance.
+fn rounded_outward(meters: F64) -> Millimeters {
+  tenths = (meters.abs() * 10_000.0).ceil().to_int() else panic("a length on the table is finite")
+  Millimeters.units(if meters < 0.0 { -tenths } else { tenths })
+}
+
+fn waits_up_to(hours: Hours) -> List<Int> {
+  var waits = List<Int>(), minutes = 0
+  while minutes < hours * 60 {
+    minutes = min(minutes + step_after(minutes), hours * 60)
+    waits.push(minutes)
+  }
+
+  waits
+}
+
+// Fabric moves more and more slowly, so the steps get longer.
+table step_after(minutes: Int) -> Int {
+  0..=59        => 5
+  60..=239      => 15
+  240..=719     => 30
+  720..=2879    => 60
+  2880..=10_079 => 240
+  else          => 1440
+}
