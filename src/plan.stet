@@ -1,0 +1,103 @@
+// Chooses the stacks and the wait.
+import ./job { Job, Millimeters, Piece }
+import ./model { Cut, CutLayer, Model }
+import ./split as splits { Split, Stack }
+
+// `ready` is the index of the cut to recommend. If it's none, no split works, and this is the one
+// with the fewest stacks.
+pub data Plan { split: Split, cuts: List<Cut>, ready: Size? }
+
+// No piece in any layer of this cut shrinks or grows by more than its tolerance.
+spec fn is_within_tolerance(job: Job, cut: Cut) -> Bool {
+  every layer in cut.layers {
+    layer.shrinkage.size == job.pieces.size and every index, piece in job.pieces {
+      -(piece.tolerance_mm else job.tolerance_mm)
+        <= layer.shrinkage[index]
+        <= (piece.tolerance_mm else job.tolerance_mm)
+    }
+  }
+}
+
+// Returns the first of the candidate splits that works, with its shortest wait.
+pub fn recommend(model: Model) -> Plan {
+  claim if succeeds {
+    result.split.fits(model.job.rolls.sum(roll => roll.layers), model.job.max_stack_layers)
+  }
+
+  // The recommended wait is safe, and so is every longer one.
+  claim if succeeds and result.ready is some(ready) {
+    ready < result.cuts.size and every later in ready..result.cuts.size {
+      is_within_tolerance(model.job, result.cuts[later])
+    }
+  }
+
+  // The wait before it isn't safe.
+  claim if succeeds and result.ready is some(ready) and ready > 0 {
+    not is_within_tolerance(model.job, result.cuts[ready - 1])
+  }
+
+  roll_layers = model.job.rolls.map(roll => Size(roll.layers))
+  candidates = splits.candidates(roll_layers, model.job.max_stack_layers)
+  split = candidates[first_that_works(model, candidates) else 0]
+  cuts = model.forecast(split)
+  Plan { split, cuts, ready: first_lasting(model.job, cuts) }
+}
+
+// Whether a stack works depends only on the rolls that its layers come from, and many stacks have
+// the same ones. So each kind is simulated once.
+fn first_that_works(model: Model, candidates: [Split]) -> Size? {
+  var verdicts = Map<List<Size>, Bool>()
+  for index, split in candidates {
+    works = split.stacks.all(stack => {
+      rolls = model.layer_rolls[stack.start..stack.end]
+      verdicts.get_or_insert_by(rolls, () => holds_size(model.job, last_cut(model, stack)))
+    })
+
+    if works { return index }
+  }
+
+  none
+}
+
+pub fn last_cut(model: Model, stack: Stack) -> Cut {
+  model.forecast_stack(stack).last() else panic("there's at least one wait")
+}
+
+// The first cut that holds its size, as all the later ones do. A piece can come within tolerance
+// and leave it again, such as when the end of its layer creeps in from under it.
+fn first_lasting(job: Job, cuts: [Cut]) -> Size? {
+  claim if result is some(ready) {
+    ready < cuts.size and every later in ready..cuts.size { is_within_tolerance(job, cuts[later]) }
+  }
+
+  claim if result is some(ready) and ready > 0 { not is_within_tolerance(job, cuts[ready - 1]) }
+  claim if result is none and cuts.size > 0 { not is_within_tolerance(job, cuts[cuts.size - 1]) }
+
+  var ready = cuts.size
+  while ready > 0 and holds_size(job, cuts[ready - 1]) { ready -= 1 }
+  if ready < cuts.size { ready } else { none }
+}
+
+pub fn holds_size(job: Job, cut: Cut) -> Bool {
+  claim result == is_within_tolerance(job, cut)
+
+  cut.layers.all(layer => layer_holds_size(job, layer))
+}
+
+fn layer_holds_size(job: Job, layer: CutLayer) -> Bool {
+  if layer.shrinkage.size != job.pieces.size { panic("a layer has each piece") }
+  for index, piece in job.pieces {
+    if not allows(job, piece, layer.shrinkage[index]) { return false }
+  }
+
+  true
+}
+
+pub fn tolerance_of(job: Job, piece: Piece) -> Millimeters {
+  piece.tolerance_mm else job.tolerance_mm
+}
+
+pub fn allows(job: Job, piece: Piece, shrinkage: Millimeters) -> Bool {
+  tolerance = tolerance_of(job, piece)
+  -tolerance <= shrinkage <= tolerance
+}
