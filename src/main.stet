@@ -3,8 +3,13 @@
 // Reads a job, and says how high to stack its fabric and how long to rest it before cutting.
 import cli
 import io
+import printf
 import system
+import ./advice
+import ./friction
 import ./job
+import ./model { Model }
+import ./plan
 
 // Predicts how long knit fabric has to rest on the table before cut pieces will hold their size.
 data Options {
@@ -13,12 +18,26 @@ data Options {
 
 Options is cli.Cli { job as "JOB" }
 
+const nothing_works: u8 = 1
 const refused: u8 = 2
 const output_lost: u8 = 3
+const simulation_failed: u8 = 4
 
 // Prints the message on standard error, with any control characters escaped, and returns the code.
 fn report_error(exit_code: u8, message: Str) -> u8 {
   io.report(exit_code, "fabric-rest: {system.unquoted_line(message)}")
+}
+
+fn run(source: [u8]) -> u8 {
+  model = Model(job.read(source))
+  chosen = plan.recommend(model)
+  output = printable(advice.lines(model, chosen))
+  io.with_stdout(printer => printer(output))
+  if chosen.ready is none { nothing_works } else { 0 }
+}
+
+fn printable(lines: [Text]) -> Text {
+  lines.map(line => printf.replace_control_chars(line) + "\n").join("")
 }
 
 fn main() -> u8 {
@@ -27,11 +46,12 @@ fn main() -> u8 {
     return report_error(refused, "{e}")
   }
 
-  order = job.read(source) catch refusal { return report_error(refused, refusal.message()) }
-  output = "{order.rolls.sum(roll => roll.layers)} layers of {order.pieces.size} pieces\n"
-  io.with_stdout(printer => printer(output)) catch e {
-    return report_error(output_lost, "the output is incomplete: {e.text()}")
+  run(source) catch e {
+    match e {
+      job.Refusal(refusal) => report_error(refused, refusal.message())
+      io.Error(reason) => report_error(output_lost, "the output is incomplete: {reason.text()}")
+      friction.Unbalanced(_) =>
+        report_error(simulation_failed, "the simulation couldn't balance the forces in a stack")
+    }
   }
-
-  0
 }

@@ -10,7 +10,8 @@ test "a job is read from a file or from standard input" with scenarios {
   source = job_json([roll_json("navy", 2)])
   with_job(source, () => {
     from_file = run_command("job.json")
-    expect from_file.exit_code == 0 and from_file.stdout.contains("2 layers")
+    expect from_file.exit_code == 0
+      and from_file.stdout.starts_with("Stack height: 1 layer (2 stacks: 1 + 1)\n")
     expect run_command("-", input: source) == from_file
   })
 }
@@ -21,6 +22,14 @@ test "a roll without a recovery test is refused by name" with scenarios {
       exit_code: 2,
       stderr: "fabric-rest: no recovery test for roll \"red 7\"\n",
     }
+  })
+}
+
+test "if nothing works, no wait is given and the exit code is 1" with scenarios {
+  with_job(job_json([roll_json("navy", 2)]).replace("0.2", "0"), () => {
+    outcome = run_command("job.json")
+    expect outcome.exit_code == 1 and outcome.stdout.starts_with("No stack height")
+    expect not outcome.stdout.contains("Resting time")
   })
 }
 

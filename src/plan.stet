@@ -7,6 +7,9 @@ import ./split as splits { Split, Stack }
 // with the fewest stacks.
 pub data Plan { split: Split, cuts: List<Cut>, ready: Size? }
 
+// The cut to recommend, or else the one after the longest wait.
+pub fn Plan.shown_cut(self) -> read Cut { @cuts[@ready else (@cuts.size - 1)] }
+
 // No piece in any layer of this cut shrinks or grows by more than its tolerance.
 spec fn is_within_tolerance(job: Job, cut: Cut) -> Bool {
   every layer in cut.layers {

@@ -1,0 +1,52 @@
+import ./job as jobs
+import ./samples { jersey_test, job_json, roll_json, stable_test }
+
+fn advice_for(source: Str) -> List<Text> {
+  model = Model(jobs.read(source))
+  lines(model, plan.recommend(model))
+}
+
+expect [5, 60, 135, 2880].map(minutes => duration(minutes))
+  == ["5 min", "1 h", "2 h 15 min", "48 h"]
+
+test "the advice gives the stacks and the wait" {
+  expect advice_for(job_json([roll_json("gray", 5, stable_test)])) == [
+    "Stack height: 3 layers (2 stacks: 3 + 2)",
+    "Resting time: 5 min from when a stack's top layer is laid",
+  ]
+}
+
+test "if nothing works, the roll and the piece at fault are named" {
+  source = job_json([roll_json("gray", 2, stable_test), roll_json("navy", 1)])
+  [headline, reason] = advice_for(source.replace(`"rolls"`, `"table_friction": 1.0, "rolls"`))
+    else panic("one piece of one roll fails")
+
+  expect headline == "No stack height brings every piece within tolerance after 12 h."
+  expect reason.starts_with(`Even in a single layer of roll "navy", piece "back" is off by `)
+  expect reason.contains("less friction")
+}
+
+test "a piece that the fabric creeps out from under is to be moved, at either end" {
+  advice = advice_for(job_json([roll_json("navy", 1)]).replace("0.2", each("0.01", "3.29")))
+  expect advice.size == 2 and advice[1].contains(`piece "front"`)
+  expect advice[1].ends_with("so move the piece farther in.")
+}
+
+test "a poor fit and a wait outside the readings are warned of" {
+  (swatch, warning) = each(
+    (jersey_test.replace("512", "502"), `Warning: the model misses a measurement of roll "a" by`),
+    (stable_test.replace(`"minutes": 1,`, `"minutes": 20,`), `roll "a" cover 20 to 1440 min`),
+    (
+      jersey_test
+        .replace("240", "61")
+        .replace("1440", "62")
+        .replace("503.5", "507.5")
+        .replace("500.5", "507.5"),
+      `roll "a" cover 1 to 62 min`,
+    ),
+  )
+
+  advice = advice_for(job_json([roll_json("a", 1, swatch)]))
+  expect advice.count(line => line.starts_with("Warning")) == 1
+  expect advice.any(line => line.contains(warning))
+}
