@@ -33,10 +33,10 @@ pub fn duration(minutes: Int) -> Text {
 }
 
 fn instructions(chosen: Plan) -> List<Text> {
-  stacks = chosen.split.stacks
+  height = chosen.split.tallest().with_noun("layer", "layers")
+  stacks = chosen.split.stacks.size.with_noun("stack", "stacks")
   [
-    "Stack height: {chosen.split.tallest().with_noun("layer", "layers")} "
-      + "({stacks.size.with_noun("stack", "stacks")}: {stacks.map(stack => "{stack.height()}").join(" + ")})",
+    "Stack height: up to {height}, in {stacks}",
     "Resting time: {duration(chosen.shown_cut().minutes)} from when a stack's top layer is laid",
   ]
 }

@@ -11,7 +11,7 @@ expect [5, 60, 135, 2880].map(minutes => duration(minutes))
 
 test "the advice gives the stacks and the wait" {
   expect advice_for(job_json([roll_json("gray", 5, stable_test)])) == [
-    "Stack height: 3 layers (2 stacks: 3 + 2)",
+    "Stack height: up to 3 layers, in 2 stacks",
     "Resting time: 5 min from when a stack's top layer is laid",
   ]
 }

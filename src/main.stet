@@ -10,6 +10,7 @@ import ./friction
 import ./job
 import ./model { Model }
 import ./plan
+import ./report
 
 // Predicts how long knit fabric has to rest on the table before cut pieces will hold their size.
 data Options {
@@ -31,7 +32,7 @@ fn report_error(exit_code: u8, message: Str) -> u8 {
 fn run(source: [u8]) -> u8 {
   model = Model(job.read(source))
   chosen = plan.recommend(model)
-  output = printable(advice.lines(model, chosen))
+  output = printable(advice.lines(model, chosen)) + "\n" + report.text(model, chosen)
   io.with_stdout(printer => printer(output))
   if chosen.ready is none { nothing_works } else { 0 }
 }

@@ -11,7 +11,7 @@ test "a job is read from a file or from standard input" with scenarios {
   with_job(source, () => {
     from_file = run_command("job.json")
     expect from_file.exit_code == 0
-      and from_file.stdout.starts_with("Stack height: 1 layer (2 stacks: 1 + 1)\n")
+      and from_file.stdout.starts_with("Stack height: up to 1 layer, in 2 stacks\n")
     expect run_command("-", input: source) == from_file
   })
 }

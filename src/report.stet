@@ -1,0 +1,134 @@
+// Lays out a plan's numbers as tables.
+import unicode
+import ./advice
+import ./job { Millimeters, Roll }
+import ./model { Cut, CutLayer, Model }
+import ./plan { Plan }
+
+// The timeline has at most this many rows before its last.
+const timeline_rows = 8
+
+pub fn text(model: Model, chosen: Plan) -> Text {
+  cut = chosen.shown_cut()
+  caution = if chosen.ready is none {
+    "This is NOT a recommendation. It shows the fewest stacks after the longest wait.\n"
+  } else {
+    ""
+  }
+
+  caution
+    + [
+      by_stack(model, chosen),
+      "Shrinkage in mm if cut after {advice.duration(cut.minutes)}. "
+        + "A negative number is growth, and * is out of tolerance.\n",
+      by_piece(model, cut),
+      by_layer(model, chosen),
+      timeline(model, chosen),
+      assumptions(model),
+    ].join("\n")
+}
+
+fn by_stack(model: Model, chosen: Plan) -> Text {
+  var rows: List<List<Text>> = [["stack", "height", "ends draw in", "from the bottom"]]
+  for index, stack in chosen.split.stacks {
+    layers = chosen.shown_cut().layers[stack.start..stack.end]
+    draw_in = layers.map(layer => layer.draw_in).max() else panic("a stack has a layer")
+    var counts = Map<Text, Int>()
+    for layer in layers { counts.increment(roll_of(model, layer).name) }
+    contents = counts.map((roll, count) => "{count} of {roll}").join(", ")
+    rows.push(["{index + 1}", "{stack.height()}", "{draw_in} mm", contents])
+  }
+
+  format_table(rows, 3)
+}
+
+fn by_piece(model: Model, cut: Cut) -> Text {
+  var rows: List<List<Text>> = [["piece", "count", "tolerance", "worst ", "in layer"]]
+  for index, piece in model.job.pieces {
+    worst = cut.layers.max_by(layer => layer.shrinkage[index].abs()) else panic("there's a layer")
+    rows.push([
+      piece.name,
+      "{cut.layers.size}",
+      "{plan.tolerance_of(model.job, piece)}",
+      marked(model, worst, index),
+      "{worst.layer + 1}",
+    ])
+  }
+
+  format_table(rows, 0)
+}
+
+fn by_layer(model: Model, chosen: Plan) -> Text {
+  header: List<Text> = ["stack", "layer", "roll"]
+  var rows: List<List<Text>> = [header + model.job.pieces.map(piece => "{piece.name} ")]
+  for index, stack in chosen.split.stacks {
+    for layer in chosen.shown_cut().layers[stack.start..stack.end] {
+      var row: List<Text> = ["{index + 1}", "{layer.layer + 1}", roll_of(model, layer).name]
+      for piece in 0..model.job.pieces.size { row.push(marked(model, layer, piece)) }
+      rows.push(row)
+    }
+  }
+
+  "By layer, from the bottom of each stack\n" + format_table(rows, 2)
+}
+
+// Shows what cutting early would cost.
+fn timeline(model: Model, chosen: Plan) -> Text {
+  last = chosen.ready else (chosen.cuts.size - 1)
+  var rows: List<List<Text>> = [["wait", "worst", "pieces out of tolerance"]]
+  for index, cut in chosen.cuts[..last + 1] {
+    if (last - index) % max(last.ceil_div(timeline_rows), 1) != 0 and index > 0 { continue }
+    var worst: Millimeters = 0, spoiled = 0
+    for layer in cut.layers {
+      for at, shrinkage in layer.shrinkage {
+        if shrinkage.abs() > worst.abs() { worst = shrinkage }
+        if not plan.allows(model.job, model.job.pieces[at], shrinkage) { spoiled += 1 }
+      }
+    }
+
+    total = cut.layers.size * model.job.pieces.size
+    rows.push([advice.duration(cut.minutes), "{worst}", "{spoiled} of {total}"])
+  }
+
+  "By wait\n" + format_table(rows, 0)
+}
+
+fn assumptions(model: Model) -> Text {
+  job = model.job
+  var rows: List<List<Text>> = [["roll", "layers", "stretch when laid", "fit misses by"]]
+  for index, roll in job.rolls {
+    fabric = model.cloths[index].fabric
+    rows.push([
+      roll.name,
+      "{roll.layers}",
+      "{(100.0 * fabric.settled_strain(job.spreading_tension_n_per_m)).to_fixed(2)}%",
+      "{fabric.worst_miss_mm(roll.recovery_tests).to_fixed(1)} mm",
+    ])
+  }
+
+  format_table(rows, 0)
+    + "\nFriction is {job.table_friction} on the table and {job.layer_friction} between layers. "
+    + "A layer is laid every {job.minutes_per_layer} min.\n"
+}
+
+fn roll_of(model: Model, layer: CutLayer) -> read Roll {
+  model.job.rolls[model.layer_rolls[layer.layer]]
+}
+
+fn marked(model: Model, layer: CutLayer, piece: Size) -> Text {
+  shrinkage = layer.shrinkage[piece]
+  if plan.allows(model.job, model.job.pieces[piece], shrinkage) {
+    "{shrinkage} "
+  } else {
+    "{shrinkage}*"
+  }
+}
+
+// Every column but one holds numbers, which are aligned right.
+fn format_table(rows: [List<Text>], text_column: Size) -> Text {
+  alignments = List.filled_by(rows[0].size, column => {
+    if column == text_column { unicode.Align.left } else { unicode.Align.right }
+  })
+
+  unicode.format_table(rows, alignments).lines().map(line => "{line.trim_end()}\n").join("")
+}
