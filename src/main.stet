@@ -1,4 +1,4 @@
-// fabric-rest JOB
+// fabric-rest [--csv] JOB
 //
 // Reads a job, and says how high to stack its fabric and how long to rest it before cutting.
 import cli
@@ -15,6 +15,7 @@ import ./report
 // Predicts how long knit fabric has to rest on the table before cut pieces will hold their size.
 data Options {
   job: cli.FileOrDash,  // the job, in JSON, or - for standard input
+  csv: Bool,            // print a row for each cut piece, and put the advice on standard error
 }
 
 Options is cli.Cli { job as "JOB" }
@@ -29,16 +30,19 @@ fn report_error(exit_code: u8, message: Str) -> u8 {
   io.report(exit_code, "fabric-rest: {system.unquoted_line(message)}")
 }
 
-fn run(source: [u8]) -> u8 {
+fn run(source: [u8], as_csv: Bool) -> u8 {
   model = Model(job.read(source))
   chosen = plan.recommend(model)
-  output = printable(advice.lines(model, chosen)) + "\n" + report.text(model, chosen)
+  summary = advice.lines(model, chosen).map(line => printf.replace_control_chars(line)).join("\n")
+  if as_csv { io.print_error(summary) }
+  output = if as_csv {
+    report.spreadsheet(model, chosen)
+  } else {
+    "{summary}\n\n{report.text(model, chosen)}"
+  }
+
   io.with_stdout(printer => printer(output))
   if chosen.ready is none { nothing_works } else { 0 }
-}
-
-fn printable(lines: [Text]) -> Text {
-  lines.map(line => printf.replace_control_chars(line) + "\n").join("")
 }
 
 fn main() -> u8 {
@@ -47,7 +51,7 @@ fn main() -> u8 {
     return report_error(refused, "{e}")
   }
 
-  run(source) catch e {
+  run(source, options.csv) catch e {
     match e {
       job.Refusal(refusal) => report_error(refused, refusal.message())
       io.Error(reason) => report_error(output_lost, "the output is incomplete: {reason.text()}")

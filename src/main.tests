@@ -1,6 +1,7 @@
 // These tests run the real main on a simulated machine.
+import csv
 import server/scenarios { CommandResult, run_command }
-import ./samples { job_json, roll_json }
+import ./samples { job_json, roll_json, stable_test }
 
 fn with_job(source: Str, scene: fn()) {
   scenarios.run(main, autostart: false, files: [("job.json", source)], scene)
@@ -39,5 +40,33 @@ test "a missing file or operand is refused" with scenarios {
       == CommandResult { exit_code: 2, stderr: "fabric-rest: \"x\": no such file or folder\n" }
     expect run_command("").exit_code == 2
     expect run_command("--help").stdout.contains("usage")
+  })
+}
+
+data Row is csv.Csv { stack: Int, layer: Int, roll: Text, piece: Text, shrinkage_mm: F64 }
+
+test "a split order has each piece once, and within tolerance" with scenarios {
+  (navy, gray) = (each(1, 4), each(1, 5))
+  with_job(job_json([roll_json("navy", navy), roll_json("gray, 2", gray, stable_test)]), () => {
+    outcome = run_command("--csv job.json")
+    expect outcome.exit_code == 0 and outcome.stderr.starts_with("Stack height")
+
+    var ordered = List<(Int, Text, Text)>()
+    for layer in 1..=navy + gray {
+      roll: Text = if layer <= navy { "navy" } else { "gray, 2" }
+      ordered.extend([(layer, roll, "front"), (layer, roll, "back")])
+    }
+
+    rows = csv.decode<Row>(outcome.stdout, ',')
+    expect rows.map(row => (row.layer, row.roll, row.piece)) == ordered
+    expect rows.all(row => row.shrinkage_mm.abs() <= 4.0)
+    expect rows.all(row => rows.count(other => other.stack == row.stack) <= 3 * 2)
+  })
+}
+
+test "a name can't put control characters on the terminal" with scenarios {
+  with_job(job_json([roll_json(`a\u001b[2J\u009b`, 1, each(stable_test, ""))]), () => {
+    outcome = run_command(each("job.json", "--csv job.json"))
+    expect not (outcome.stdout + outcome.stderr).chars.any(c => c == '\u{1b}' or c == '\u{9b}')
   })
 }

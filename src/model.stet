@@ -1,7 +1,7 @@
 // Runs a job's stacks through the simulation, and records what cutting them would give.
 import ./job { Hours, Job, Millimeters, Refusal }
 import ./recovery
-import ./split { Split, Stack }
+import ./split { Split, Stack, layers_before }
 import ./spread { Cloth, Setup, Spread }
 
 // Beyond this, a unit is probably wrong, and linear springs would say nothing about the fabric.
@@ -26,7 +26,14 @@ pub data CutLayer { layer: Size, draw_in: Millimeters, shrinkage: List<Millimete
 // What cutting after a wait gives.
 pub data Cut { minutes: Int, layers: List<CutLayer> }
 
+// The cut has each of these layers once, in order, and no other.
+pub spec fn Cut.has_layers(self, start: Int, end: Int) -> Bool {
+  @layers.size == end - start and every index, each in @layers { each.layer == start + index }
+}
+
 pub fn Model.new(take job: Job) -> Model {
+  claim if succeeds { identical(result.job, old job) }
+
   var cloths = List<Cloth>(), layer_rolls = List<Size>()
   for index, roll in job.rolls {
     fabric = recovery.fit(roll.recovery_tests)
@@ -44,9 +51,29 @@ pub fn Model.new(take job: Job) -> Model {
 
 // Returns a cut of the whole order for each wait. Every stack has a table to itself.
 pub fn Model.forecast(self, split: Split) -> List<Cut> {
+  claim if succeeds {
+    result.size == @waits.size and every index, cut in result {
+      cut.minutes == @waits[index] and cut.has_layers(0, split.layer_count)
+    }
+  }
+
   var cuts = @waits.map(minutes => Cut { minutes, layers: [] })
-  for stack in split.stacks {
-    for index, cut in @forecast_stack(stack) { cuts[index].layers.extend(cut.layers) }
+  for done, stack in split.stacks {
+    invariant cuts.size == @waits.size
+    invariant every index, cut in cuts {
+      cut.minutes == @waits[index] and cut.has_layers(0, layers_before(split.stacks, done))
+    }
+
+    additions = @forecast_stack(stack)
+    for at, addition in additions {
+      invariant cuts.size == @waits.size
+      invariant every index, cut in cuts {
+        cut.minutes == @waits[index]
+          and cut.has_layers(0, if index < at { stack.end } else { stack.start })
+      }
+
+      cuts[at].layers.extend(addition.layers)
+    }
   }
 
   cuts
@@ -54,6 +81,10 @@ pub fn Model.forecast(self, split: Split) -> List<Cut> {
 
 // Returns a cut of this stack for each wait.
 pub fn Model.forecast_stack(self, stack: Stack) -> List<Cut> {
+  claim if succeeds {
+    result.size == @waits.size and every cut in result { cut.has_layers(stack.start, stack.end) }
+  }
+
   var pile = Spread(Setup {
     table_length: F64(@job.table_length_m),
     tension: @job.spreading_tension_n_per_m,
@@ -67,7 +98,9 @@ pub fn Model.forecast_stack(self, stack: Stack) -> List<Cut> {
   }
 
   var cuts = List<Cut>(), rested = 0
-  for minutes in @waits {
+  for done, minutes in @waits {
+    invariant cuts.size == done and every cut in cuts { cut.has_layers(stack.start, stack.end) }
+
     pile.rest(F64(minutes - rested))
     rested = minutes
     layers = List.filled_by(stack.height(), level => @cut_layer(pile, stack, level))

@@ -27,6 +27,14 @@ pub fn recommend(model: Model) -> Plan {
     result.split.fits(model.job.rolls.sum(roll => roll.layers), model.job.max_stack_layers)
   }
 
+  // The cuts are the model's for this split. There's one for each wait, with each layer once.
+  claim if succeeds { result.cuts == model.forecast(result.split) }
+  claim if succeeds {
+    result.cuts.size == model.waits.size and every index, cut in result.cuts {
+      cut.minutes == model.waits[index] and cut.has_layers(0, result.split.layer_count)
+    }
+  }
+
   // The recommended wait is safe, and so is every longer one.
   claim if succeeds and result.ready is some(ready) {
     ready < result.cuts.size and every later in ready..result.cuts.size {
@@ -37,6 +45,11 @@ pub fn recommend(model: Model) -> Plan {
   // The wait before it isn't safe.
   claim if succeeds and result.ready is some(ready) and ready > 0 {
     not is_within_tolerance(model.job, result.cuts[ready - 1])
+  }
+
+  // A split whose longest wait is safe does get a recommendation.
+  claim if succeeds and result.ready is none and result.cuts.last() is some(longest) {
+    not is_within_tolerance(model.job, longest)
   }
 
   roll_layers = model.job.rolls.map(roll => Size(roll.layers))

@@ -1,4 +1,6 @@
 // Lays out a plan's numbers as tables.
+import csv
+import printf
 import unicode
 import ./advice
 import ./job { Millimeters, Roll }
@@ -26,6 +28,35 @@ pub fn text(model: Model, chosen: Plan) -> Text {
       timeline(model, chosen),
       assumptions(model),
     ].join("\n")
+}
+
+// One row for each piece that is cut.
+pub fn spreadsheet(model: Model, chosen: Plan) -> Text {
+  var writer = csv.Writer.for_people(',', [:general, :general, :words, :words], :lf)
+  writer.write_row([
+    "stack", "layer", "roll", "piece", "wait_minutes", "shrinkage_mm", "tolerance_mm",
+    "in_tolerance",
+  ])
+
+  cut = chosen.shown_cut()
+  for index, stack in chosen.split.stacks {
+    for layer in cut.layers[stack.start..stack.end] {
+      for at, piece in model.job.pieces {
+        writer.write_row([
+          "{index + 1}",
+          "{layer.layer + 1}",
+          printf.replace_control_chars(roll_of(model, layer).name),
+          printf.replace_control_chars(piece.name),
+          "{cut.minutes}",
+          "{layer.shrinkage[at]}",
+          "{plan.tolerance_of(model.job, piece)}",
+          if plan.allows(model.job, piece, layer.shrinkage[at]) { "yes" } else { "no" },
+        ])
+      }
+    }
+  }
+
+  writer.take_text()
 }
 
 fn by_stack(model: Model, chosen: Plan) -> Text {

@@ -67,3 +67,18 @@ test "a plan that doesn't work says so, and marks the pieces that fail" {
   expect report.contains("\n    2      3  gray    0.1   -4.1*\n")
   expect report.contains("\nback       3        4.0   -4.1*         3\n")
 }
+
+test "the spreadsheet has a row for each piece of each layer" {
+  (model, chosen) = made_up(none, -4.1)
+
+  // The writer may quote cells that don't need it, so the text is read back.
+  expect csv.rows(spreadsheet(model, chosen), ',').map(cells => cells.join(",")) == [
+    "stack,layer,roll,piece,wait_minutes,shrinkage_mm,tolerance_mm,in_tolerance",
+    "1,1,navy,front,90,1.5,4.0,yes",
+    "1,1,navy,back,90,3.0,4.0,yes",
+    "1,2,gray,front,90,-2.0,4.0,yes",
+    "1,2,gray,back,90,0.4,4.0,yes",
+    "2,3,gray,front,90,0.1,4.0,yes",
+    "2,3,gray,back,90,-4.1,4.0,no",
+  ]
+}

@@ -12,6 +12,14 @@ pub type Split { pub readonly layer_count: Size = 0, pub readonly stacks: List<S
   }
   claim every stack in @stacks { stack.start < stack.end <= @layer_count }
 
+  // The stacks follow each other, so the layers are spread in the order's own sequence.
+  claim every index, stack in @stacks { stack.start == layers_before(@stacks, index) }
+  claim @layer_count == layers_before(@stacks, @stacks.size)
+
+pub spec fn layers_before(stacks: [Stack], index: Int) -> Int {
+  if 0 < index <= stacks.size { stacks[index - 1].end } else { 0 }
+}
+
 pub fn Split.tallest(self) -> Int { @stacks.map(stack => stack.height()).max() else 0 }
 
 pub spec fn Split.fits(self, layer_count: Int, max_height: Int) -> Bool {
