@@ -71,3 +71,19 @@ test "the plan is the one that trying every split gives" {
   expect plan.wait().map(minutes => (plan.split, minutes))
     == plain_choice(model, [navy, gray], Millimeters(limit))
 }
+
+test "the forces balance at the far ends of the ranges" {
+  set_time_limit(120s)
+  var job = jobs.read(job_json([roll_json("navy", 1), roll_json("gray", 1, stable_test)]))
+  job.max_wait_hours = 1
+  job.table_length_m = each(4, 1000)
+  job.spreading_tension_n_per_m = each(0.001, 300.0)
+  job.minutes_per_layer = each(0.01, 1_000_000.0)
+  (job.table_friction, job.layer_friction) = each((0.001, 10.0), (10.0, 0.001))
+  job.rolls[1].weight_gsm = each(1.0, 10_000.0)
+
+  // Nothing can shrink by more than the piece's whole length.
+  for cut in recommend(Model(job)).cuts {
+    expect cut.layers.all(layer => layer.shrinkage.all(mm => mm.abs() <= 750.1))
+  }
+}

@@ -23,3 +23,45 @@ expect_text err 'no such file or folder'
 
 expect_exit 0 "$PROGRAM" --help
 expect_text out usage
+
+# Writes a job with two rolls of $1 layers each, $2 pieces, stacks of up to $3 and a tolerance of $4.
+write_job() {
+  pieces=
+  for number in $(seq "$2"); do
+    start=$((500 + number * 6000 / $2))
+    start=$(printf '%d.%03d' $((start / 1000)) $((start % 1000)))
+    pieces="$pieces${pieces:+,}{\"name\": \"p$number\", \"start_m\": $start, \"length_m\": 0.7}"
+  done
+
+  cat > job.json <<END
+{"table_length_m": 8, "spreading_tension_n_per_m": 10, "tolerance_mm": $4, "max_stack_layers": $3,
+ "pieces": [$pieces], "rolls": [
+  {"name": "navy", "weight_gsm": 160, "layers": $1, "recovery_tests": [
+    {"tension_n_per_m": 20, "stretched_mm": 526, "relaxed_mm": 500, "readings": [
+      {"minutes": 1, "mm": 515}, {"minutes": 60, "mm": 507.5}, {"minutes": 2880, "mm": 500}]}]},
+  {"name": "gray", "weight_gsm": 220, "layers": $1, "recovery_tests": [
+    {"tension_n_per_m": 20, "stretched_mm": 512, "relaxed_mm": 500, "readings": [
+      {"minutes": 1, "mm": 506}, {"minutes": 60, "mm": 502.5}, {"minutes": 2880, "mm": 500}]}]}]}
+END
+}
+
+# A full day's order: 200 layers of 50 pieces, which has to be split. Each of the 10,000 pieces is
+# listed once, and is within tolerance.
+write_job 100 50 80 7
+expect_exit 0 "$PROGRAM" --csv job.json
+expect_text err 'Resting time'
+tail -n +2 out | tr -d '"' > rows
+[ "$(wc -l < rows)" -eq 10000 ]
+[ "$(cut -d, -f2,4 rows | sort -u | wc -l)" -eq 10000 ]
+awk -F, '$6 > 7 || $6 < -7 || ++count[$1] > 80 * 50 { exit 1 }' rows
+
+write_job 3 2 6 0.1
+expect_exit 1 "$PROGRAM" job.json
+expect_text out 'No stack height'
+
+# Output that can't be written isn't a success.
+if [ -w /dev/full ]; then
+  code=0
+  "$PROGRAM" job.json > /dev/full 2> err || code=$?
+  [ "$code" -eq 3 ]
+fi
