@@ -13,3 +13,15 @@
 4. I'm not told to wait longer, or to cut more stacks, than the waits and splits that were tried call for.
 5. Layers slip only where friction can't hold them, and friction never pushes them along.
 6. If nothing works, I'm told so, and never given a wait that is merely the least bad.
+
+## Other rules
+- The waits that are tried are 5 min apart up to 1 h, 15 min up to 4 h, 30 min up to 12 h, 1 h up to 2 days, 4 h up to a week, and then a day. The longest wait is always one of them.
+- One wait covers every stack. Each stack has a table to itself, and its wait starts when its own top layer is laid.
+- For each height, two splits are tried: the whole order in even stacks, and each roll in even stacks of its own. Layers are never reordered. Of two splits with as many stacks, the one that was made for the greater height wins, and then the one that stacks rolls together.
+- Shrinkage is rounded away from zero to 0.1 mm before it's compared with the tolerance. A piece that's exactly at its tolerance passes.
+- A piece's place is on the table, not on the fabric. If a layer's end draws in from under a piece, the missing length counts as shrinkage.
+- If nothing works, the report names each piece that fails even in a single layer. It then shows the split with the fewest stacks after the longest wait, and says that this isn't a recommendation.
+- A warning is printed if the fit misses a measurement by more than 1 mm, or if the wait lies outside a roll's readings. It doesn't change the exit code.
+- A recovery test is refused, by its roll's name, if it shows no stretch or has a reading outside its relaxed and stretched lengths. So is a roll that the spreading tension would more than double in length.
+- A job is refused if it has an unknown field, no rolls, no pieces, a piece past the table's end, or two rolls or two pieces whose names differ at most in case or surrounding spaces. Pieces may overlap along the table.
+- Places and lengths on the table are given to the millimeter, tolerances to 0.1 mm, and the longest wait in whole hours. Every number has a generous range, listed at the top of src/job.stet, and a refusal states it.
