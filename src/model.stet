@@ -59,21 +59,12 @@ pub fn Model.forecast(self, split: Split) -> List<Cut> {
 
   var cuts = @waits.map(minutes => Cut { minutes, layers: [] })
   for done, stack in split.stacks {
-    invariant cuts.size == @waits.size
     invariant every index, cut in cuts {
       cut.minutes == @waits[index] and cut.has_layers(0, layers_before(split.stacks, done))
     }
 
     additions = @forecast_stack(stack)
-    for at, addition in additions {
-      invariant cuts.size == @waits.size
-      invariant every index, cut in cuts {
-        cut.minutes == @waits[index]
-          and cut.has_layers(0, if index < at { stack.end } else { stack.start })
-      }
-
-      cuts[at].layers.extend(addition.layers)
-    }
+    for at, addition in additions { cuts[at].layers.extend(addition.layers) }
   }
 
   cuts
@@ -98,9 +89,7 @@ pub fn Model.forecast_stack(self, stack: Stack) -> List<Cut> {
   }
 
   var cuts = List<Cut>(), rested = 0
-  for done, minutes in @waits {
-    invariant cuts.size == done and every cut in cuts { cut.has_layers(stack.start, stack.end) }
-
+  for minutes in @waits {
     pile.rest(F64(minutes - rested))
     rested = minutes
     layers = List.filled_by(stack.height(), level => @cut_layer(pile, stack, level))

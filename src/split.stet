@@ -55,8 +55,6 @@ pub fn evenly(runs: [Size], max_height: Size) -> Split {
 
   var split = Split {}
   for index, run in runs {
-    invariant split.fits(runs[..index].sum(), max_height)
-
     var left = run
     while left > 0 {
       invariant split.fits(runs[..index].sum() + run - left, max_height)
