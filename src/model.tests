@@ -1,4 +1,4 @@
-import ./job as jobs
+import ./job as jobs { Meters }
 import ./samples { jersey_test, job_json, roll_json, stable_test }
 import ./split as splits
 
@@ -37,4 +37,105 @@ test "every cut has each layer once, from its own roll, with each piece" {
 test "a roll that would more than double in length is refused by name" {
   soft = jersey_test.replace(`"tension_n_per_m": 20`, `"tension_n_per_m": 0.5`)
   expect model_of([roll_json("navy", 1), roll_json("lace", 1, soft)]) fails :overstretched("lace")
+}
+
+fn job_of(rolls: [Text], fields: Str) -> Job {
+  jobs.read(job_json(rolls).replace(`"rolls"`, fields + `, "rolls"`))
+}
+
+const no_friction = `"table_friction": 0.001, "layer_friction": 0.001`
+
+fn cut_after(job: Job, split: Split, minutes: Int) -> Cut {
+  Model(job).forecast(split).first_where(cut => cut.minutes == minutes) else panic("it's tried")
+}
+
+// Whether the piece "back" shrinks as it would at this strain, give or take rounding and the fit.
+fn CutLayer.has_strain(self, strain: F64) -> Bool {
+  (F64(@shrinkage[1]) - 750.0 * strain / (1.0 + strain)).abs() < 0.15
+}
+
+// The swatch was 12 mm over its 500 after 10 minutes, 7.5 after 60 and 3.5 after 240, at 20 N/m.
+test "a lower layer has had the minutes per layer longer to recover, from the tension entered" {
+  (minutes, bottom_mm) = each((50, 7.5), (230, 3.5))
+  var job = job_of([roll_json("navy", 2)], "{no_friction}, \"minutes_per_layer\": {minutes}")
+  job.spreading_tension_n_per_m = each(6.0, 15.0)
+  strain_per_mm = job.spreading_tension_n_per_m / 20.0 / 500.0
+
+  [bottom, top] = cut_after(job, splits.evenly([2], 2), 10).layers else panic("two were ordered")
+  expect bottom.has_strain(bottom_mm * strain_per_mm)
+  expect top.has_strain(12.0 * strain_per_mm)
+}
+
+test "each stack's wait starts from its own top layer, and each layer draws in by its own roll" {
+  rolls = [roll_json("navy", 3), roll_json("gray", 1, stable_test)]
+  job = job_of(rolls, no_friction + `, "minutes_per_layer": 50`)
+  layers = cut_after(job, splits.evenly([4], 2), 10).layers
+  for layer, strain in [0.0075, 0.012, 0.0075] { expect layers[layer].has_strain(strain) }
+
+  // Half of the table is 2,000 mm. The navy was laid with a strain of 3%, and the gray of 0.5%.
+  expect (F64(layers[2].draw_in) - 2000.0 * (1.0 - 1.0075 / 1.03)).abs() < 0.2
+  expect 8 < layers[3].draw_in < 10
+}
+
+test "all of a roll's recovery tests count, and no other roll's" {
+  slower = jersey_test.replace("507.5", "510.5").replace("503.5", "507").replace("500.5", "502")
+  rolls = [
+    roll_json("a", 1),
+    roll_json("b", 1, "{jersey_test}, {slower}"),
+    roll_json("c", 1, slower),
+  ]
+  layers = cut_after(job_of(rolls, no_friction), splits.evenly([3], 1), 60).layers
+  for layer, strain in [0.0075, 0.009, 0.0105] { expect layers[layer].has_strain(strain) }
+}
+
+// The swatch has a strain of 0.003 for each N/m, and is fully recovered within an hour.
+const quick_test = `
+  {"tension_n_per_m": 20, "stretched_mm": 530, "relaxed_mm": 500, "readings": [
+    {"minutes": 1, "mm": 515}, {"minutes": 5, "mm": 505}, {"minutes": 60, "mm": 500}]}
+  `
+
+// A layer that has slid as far as it can has a tension of its friction times the weight between
+// that place and its end.
+test "a layer keeps the stretch that its own weight and the friction under it can hold" {
+  (friction, weight, table_m) = each((0.2, 400.0, 6), (0.9, 120.0, 6), (0.5, 300.0, 9))
+  var job =
+    job_of([roll_json("base", 1, stable_test), roll_json("navy", 1, quick_test)], no_friction)
+  job.table_length_m = Meters(table_m)
+  job.rolls[0].weight_gsm = 5000.0
+  job.rolls[1].weight_gsm = weight
+
+  // It lies either on the table, or on a heavy layer that the table holds still.
+  height = each(1, 2)
+  (job.table_friction, job.layer_friction) = if height == 1 {
+    (friction, 10.0)
+  } else {
+    (10.0, friction)
+  }
+
+  // The middle of the piece is at 1.975 m, and the fabric that's there was laid farther out.
+  half = F64(table_m) / 2.0
+  laid_at = half - (half - 1.975) * 1.025
+  layer = cut_after(job, splits.evenly([2], height), 720).layers[1]
+  expect layer.has_strain(0.003 * friction * weight / 1000.0 * 9.81 * laid_at)
+}
+
+test "the waits are as far apart as the notes say" {
+  var expected = List<Int>(), minutes = 0
+  for (step, last_hour) in [(5, 1), (15, 4), (30, 12), (60, 48), (240, 168), (1440, 216)] {
+    while minutes < last_hour * 60 {
+      minutes += step
+      expected.push(minutes)
+    }
+  }
+
+  expect waits_up_to(217) == expected + [217 * 60]
+}
+
+// The swatch stretched by 6% at 20 N/m.
+test "a roll may be stretched to nearly twice its length, but no more" {
+  var job = jobs.read(job_json([roll_json("navy", 1)]))
+  job.spreading_tension_n_per_m = 330.0
+  expect Model(job) succeeds
+  job.spreading_tension_n_per_m = 337.0
+  expect Model(job) fails :overstretched("navy")
 }
