@@ -75,3 +75,21 @@ test "any readings give a fabric that stretches, with no negative spring" (
   expect fabric.spring_compliance >= 0.0 and fabric.dampers.all(damper => damper.compliance > 0.0)
   expect 0.05 < fabric.settled_strain(20.0) < 0.07
 }
+
+test "tests that cover different times are fitted as one, in either order" {
+  early = swatch_with([(1.0, 515.0), (3.0, 513.0), (10.0, 511.0)])
+  late = swatch_with([(600.0, 505.0), (1500.0, 502.5), (4000.0, 500.5)])
+  tests = each([early, late], [late, early])
+  fabric = fit(tests)
+  expect reading_span(tests) == (1.0, 4000.0)
+  for reading in early.readings + late.readings {
+    expect (500.0 + 500.0 * fabric.strain_left(20.0, reading.minutes) - reading.mm).abs() < 0.2
+  }
+}
+
+test "the worst miss may be in any test, under the load or after it" {
+  exact = swatch_of(knit, 20.0, 500.0)
+  var off = exact
+  if each(true, false) { off.stretched_mm += 3.0 } else { off.readings[4].mm -= 3.0 }
+  expect (knit.worst_miss_mm(each([exact, off], [off, exact])) - 3.0).abs() < 1e-9
+}

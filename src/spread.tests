@@ -1,3 +1,4 @@
+import random
 import ./recovery { Damper }
 
 fn cloth_of(spring: F64, creep: F64, minutes: F64) -> Cloth {
@@ -109,5 +110,71 @@ test "more cells and shorter steps change little" {
         expect (coarse.loss(level, start) - fine.loss(level, start)).abs() < 0.15
       }
     }
+  }
+}
+
+// The bare spring has whatever strain the dampers don't, and that gives the cell's tension.
+fn Layer.tension_at(self, at: Size) -> F64 {
+  (@cells[at].strain - @cells[at].damper_strains.sum()) / @cloth.fabric.spring_compliance
+}
+
+// How far the outer edge of a cell is from the middle of the table.
+fn Layer.reach(self, at: Size) -> F64 {
+  @cells[at..].sum(cell => @relaxed_length * (1.0 + cell.strain))
+}
+
+// Checks one step against Coulomb's law, from the setup, the weights and the two states alone.
+fn expect_coulomb(setup: Setup, before: Spread, after: Spread) {
+  for level in 0..after.layers.size {
+    above = after.layers[level..]
+    friction = if level == 0 { setup.table_friction } else { setup.layer_friction }
+    grip_per_meter = friction * 9.81 * above.sum(layer => layer.cloth.weight_gsm) / 1000.0
+    for at in 0..setup.cells {
+      contact = setup.table_length / F64(2 * setup.cells) / if at == 0 { 2.0 } else { 1.0 }
+      grip = grip_per_meter * contact
+
+      // This is positive when the joint holds the layers above it back from moving in.
+      force = above.sum(
+        layer => layer.tension_at(at) - if at > 0 { layer.tension_at(at - 1) } else { 0.0 }
+      )
+      var slip = before.layers[level].reach(at) - after.layers[level].reach(at)
+      if level > 0 {
+        slip -= before.layers[level - 1].reach(at) - after.layers[level - 1].reach(at)
+      }
+
+      expect force.abs() <= grip * (1.0 + 1e-6)
+      if slip > 1e-5 { expect force > grip * 0.99 }
+      if slip < -1e-5 { expect force < -grip * 0.99 }
+    }
+  }
+}
+
+type Few = Int where 1 <= it <= 5
+
+test "in a stack of mixed rolls, a layer slips only where the weight on it can't hold it" (
+  seed: u32,
+  height: Few,
+) {
+  var rng = random.new(seed)
+  setup = Setup {
+    table_length: 2.0 + 18.0 * rng.float(),
+    tension: 2.0 + 30.0 * rng.float(),
+    table_friction: 0.05 + rng.float(),
+    layer_friction: 0.05 + rng.float(),
+    cells: 6,
+  }
+
+  var spread = Spread(setup)
+  for level in 0..height {
+    cloth = cloth_of(0.0002 + 0.002 * rng.float(), 0.003 * rng.float(), 1.0 + 200.0 * rng.float())
+    spread.lay(Cloth { ..cloth, weight_gsm: 50.0 + 500.0 * rng.float() })
+    for minutes in [1.0, 100.0 * rng.float() + 1.0] {
+      before = spread
+      spread.rest(minutes)
+      expect_coulomb(setup, before, spread)
+    }
+
+    expect (spread.draw_in(level) + spread.layers[level].reach(0) - setup.table_length / 2.0).abs()
+      < 1e-9
   }
 }
