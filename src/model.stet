@@ -1,5 +1,5 @@
 // Runs a job's stacks through the simulation, and records what cutting them would give.
-import ./job { Hours, Job, Millimeters, Refusal }
+import ./job { Hours, Job, Millimeters, Refusal, Roll }
 import ./recovery
 import ./split { Split, Stack, layers_before }
 import ./spread { Cloth, Setup, Spread }
@@ -19,6 +19,33 @@ pub type Model {
   // The waits that are tried, in minutes from when a stack's top layer is let go.
   pub readonly waits: List<Int>,
 }
+  claim @cloths.size == @job.rolls.size
+  claim every index, roll in @job.rolls { is_cloth_of(@cloths[index], roll) }
+
+  // Each roll has the layers that were ordered of it, just after those of the rolls before it.
+  claim @layer_rolls.size == layers_of(@job.rolls)
+  claim every layer, roll in @layer_rolls {
+    roll < @job.rolls.size
+      and layers_of(@job.rolls[..roll]) <= layer < layers_of(@job.rolls[..roll + 1])
+  }
+
+  claim rises_to(@waits, @job.max_wait_hours * 60)
+
+// The cloth has the roll's weight, and is fitted to all of the roll's tests.
+spec fn is_cloth_of(cloth: Cloth, roll: Roll) -> Bool {
+  identical(cloth.weight_gsm, roll.weight_gsm)
+    and roll.recovery_tests.any(swatch => not swatch.readings.is_empty())
+    and identical(cloth.fabric, recovery.fit(roll.recovery_tests))
+}
+
+pub spec fn layers_of(rolls: [Roll]) -> Int { rolls.sum(roll => roll.layers) }
+
+// Each wait is longer than those before it, and the last is the longest that's allowed.
+pub spec fn rises_to(waits: [Int], longest: Int) -> Bool {
+  waits.size > 0 and waits[waits.size - 1] == longest and every later in 0..waits.size {
+    waits[later] > 0 and every earlier in 0..later { waits[earlier] < waits[later] }
+  }
+}
 
 // What one layer gives when it's cut. `shrinkage` has an entry for each of the job's pieces.
 pub data CutLayer { layer: Size, draw_in: Millimeters, shrinkage: List<Millimeters> }
@@ -36,6 +63,13 @@ pub fn Model.new(take job: Job) -> Model {
 
   var cloths = List<Cloth>(), layer_rolls = List<Size>()
   for index, roll in job.rolls {
+    invariant cloths.size == index
+      and every at, cloth in cloths { is_cloth_of(cloth, job.rolls[at]) }
+    invariant layer_rolls.size == layers_of(job.rolls[..index])
+    invariant every layer, at in layer_rolls {
+      at < index and layers_of(job.rolls[..at]) <= layer < layers_of(job.rolls[..at + 1])
+    }
+
     fabric = recovery.fit(roll.recovery_tests)
     if fabric.settled_strain(job.spreading_tension_n_per_m) > max_strain {
       fail Refusal.overstretched(roll.name)
@@ -118,8 +152,13 @@ fn rounded_outward(meters: F64) -> Millimeters {
 }
 
 fn waits_up_to(hours: Hours) -> List<Int> {
+  claim rises_to(result, hours * 60)
+
   var waits = List<Int>(), minutes = 0
   while minutes < hours * 60 {
+    invariant 0 <= minutes <= hours * 60
+    invariant if waits.is_empty() { minutes == 0 } else { rises_to(waits, minutes) }
+
     minutes = min(minutes + step_after(minutes), hours * 60)
     waits.push(minutes)
   }
