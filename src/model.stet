@@ -1,5 +1,5 @@
 // Runs a job's stacks through the simulation, and records what cutting them would give.
-import ./job { Hours, Job, Millimeters, Refusal, Roll }
+import ./job { Hours, Job, Millimeters, Piece, Refusal, Roll }
 import ./recovery
 import ./split { Split, Stack, layers_before }
 import ./spread { Cloth, Setup, Spread }
@@ -91,10 +91,20 @@ pub fn Model.forecast(self, split: Split) -> List<Cut> {
     }
   }
 
+  claim if succeeds {
+    every wait, cut in result {
+      every stack in split.stacks { @has_stack(cut, wait, stack) }
+    }
+  }
+
   var cuts = @waits.map(minutes => Cut { minutes, layers: [] })
   for done, stack in split.stacks {
     invariant every index, cut in cuts {
       cut.minutes == @waits[index] and cut.has_layers(0, layers_before(split.stacks, done))
+    }
+
+    invariant every wait, cut in cuts {
+      every earlier in 0..done { @has_stack(cut, wait, split.stacks[earlier]) }
     }
 
     additions = @forecast_stack(stack)
@@ -110,6 +120,12 @@ pub fn Model.forecast_stack(self, stack: Stack) -> List<Cut> {
     result.size == @waits.size and every cut in result { cut.has_layers(stack.start, stack.end) }
   }
 
+  claim if succeeds {
+    every wait, cut in result {
+      every level, layer in cut.layers { @has_figures(layer, @rolls_in(stack), wait, level) }
+    }
+  }
+
   var pile = Spread(Setup {
     table_length: F64(@job.table_length_m),
     tension: @job.spreading_tension_n_per_m,
@@ -117,13 +133,23 @@ pub fn Model.forecast_stack(self, stack: Stack) -> List<Cut> {
     layer_friction: @job.layer_friction,
   })
 
-  for layer in stack.start..stack.end {
-    if layer > stack.start { pile.rest(@job.minutes_per_layer) }
-    pile.lay(@cloths[@layer_rolls[layer]])
+  rolls = @layer_rolls[stack.start..stack.end]
+  for level, roll in rolls {
+    invariant identical(@laid(rolls[..level]), some(pile))
+
+    if level > 0 { pile.rest(@job.minutes_per_layer) }
+    pile.lay(@cloths[roll])
   }
 
   var cuts = List<Cut>(), rested = 0
-  for minutes in @waits {
+  for done, minutes in @waits {
+    invariant identical(@waited(rolls, done), some(pile))
+    invariant cuts.size == done and rested == if done > 0 { @waits[done - 1] } else { 0 }
+    invariant every cut in cuts { cut.has_layers(stack.start, stack.end) }
+    invariant every wait, cut in cuts {
+      every level, layer in cut.layers { @has_figures(layer, rolls, wait, level) }
+    }
+
     pile.rest(F64(minutes - rested))
     rested = minutes
     layers = List.filled_by(stack.height(), level => @cut_layer(pile, stack, level))
@@ -147,6 +173,9 @@ fn Model.cut_layer(self, pile: Spread, stack: Stack, level: Size) -> CutLayer {
 
 // Rounds away from zero, so that rounding never brings a piece within its tolerance.
 fn rounded_outward(meters: F64) -> Millimeters {
+  claim if 0.0 <= meters <= 1e6 { -1e-5 <= F64(result) - meters * 1000.0 <= 0.10001 }
+  claim if -1e6 <= meters < 0.0 { -1e-5 <= meters * 1000.0 - F64(result) <= 0.10001 }
+
   tenths = (meters.abs() * 10_000.0).ceil().to_int() else panic("a length on the table is finite")
   Millimeters.units(if meters < 0.0 { -tenths } else { tenths })
 }
@@ -174,4 +203,85 @@ table step_after(minutes: Int) -> Int {
   720..=2879    => 60
   2880..=10_079 => 240
   else          => 1440
+}
+
+// The rest of this file says, for the claims, what a forecast's figures have to be. A stack is
+// described by `rolls`, which has the roll of each layer from the bottom up, and `wait` is an index
+// into the model's waits. A result is none if the simulation gives no answer.
+
+// Each layer of the stack has the figures of its own level, in a stack of those layers' own rolls.
+pub spec fn Model.has_stack(self, cut: Cut, wait: Int, stack: Stack) -> Bool {
+  stack.end <= cut.layers.size and every layer in stack.start..stack.end {
+    @has_figures(cut.layers[layer], @rolls_in(stack), wait, layer - stack.start)
+  }
+}
+
+pub spec fn Model.rolls_in(self, stack: Stack) -> [Size] {
+  if stack.start <= stack.end <= @layer_rolls.size {
+    @layer_rolls[stack.start..stack.end]
+  } else {
+    []
+  }
+}
+
+pub spec fn Model.has_figures(self, layer: CutLayer, rolls: [Size], wait: Int, level: Int) -> Bool {
+  layer.draw_in == @draw_in_of(rolls, wait, level)
+    and layer.shrinkage.size == @job.pieces.size
+    and every index, piece in @job.pieces {
+      layer.shrinkage[index] == @shrinkage_of(rolls, wait, level, piece)
+    }
+}
+
+pub spec fn Model.shrinkage_of(
+  self,
+  rolls: [Size],
+  wait: Int,
+  level: Int,
+  piece: Piece,
+) -> Millimeters? {
+  measured_shrinkage(try @waited(rolls, wait + 1), try Size.of(level), piece)
+}
+
+spec fn Model.draw_in_of(self, rolls: [Size], wait: Int, level: Int) -> Millimeters? {
+  measured_draw_in(try @waited(rolls, wait + 1), try Size.of(level))
+}
+
+// These two are optional so that a proof needn't show that they return.
+fn measured_shrinkage(pile: Spread, level: Size, piece: Piece) -> Millimeters? {
+  rounded_outward(pile.shrinkage(level, F64(piece.start_m), F64(piece.start_m + piece.length_m)))
+}
+
+fn measured_draw_in(pile: Spread, level: Size) -> Millimeters? {
+  rounded_outward(pile.draw_in(level))
+}
+
+// The stack once the first `count` of the waits have gone by.
+spec fn Model.waited(self, rolls: [Size], count: Int) -> Spread? {
+  claim if result is some(pile) { @is_made_of(pile, rolls) }
+
+  if not (0 < count <= @waits.size) { return @laid(rolls) }
+  before = try @waited(rolls, count - 1)
+  before.after_resting(F64(@waits[count - 1] - if count > 1 { @waits[count - 2] } else { 0 }))
+}
+
+// The stack just as its top layer is let go.
+spec fn Model.laid(self, rolls: [Size]) -> Spread? {
+  claim if result is some(pile) { @is_made_of(pile, rolls) }
+
+  top = rolls.last() else return Spread(Setup {
+    table_length: F64(@job.table_length_m),
+    tension: @job.spreading_tension_n_per_m,
+    table_friction: @job.table_friction,
+    layer_friction: @job.layer_friction,
+  })
+
+  below = try @laid(rolls[..rolls.size - 1])
+  rested = if rolls.size > 1 { try below.after_resting(@job.minutes_per_layer) } else { below }
+  rested.after_laying(try @cloths.get(top))
+}
+
+// Each level of the pile is a layer of its own roll's cloth.
+spec fn Model.is_made_of(self, pile: Spread, rolls: [Size]) -> Bool {
+  pile.cloths().size == rolls.size
+    and every level, roll in rolls { identical(@cloths.get(roll), some(pile.cloths()[level])) }
 }

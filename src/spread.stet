@@ -37,9 +37,27 @@ type Cell { strain: F64, damper_strains: List<F64> }
 
 pub fn Spread.new(setup: Setup) -> Spread { Spread { setup, layers: [] } }
 
+// The cloth of each layer, from the bottom up.
+pub spec fn Spread.cloths(self) -> [Cloth] { @layers.map(layer => layer.cloth) }
+
+// Claims use these two, since they can't edit. The result is none if the step gives no answer.
+pub fn Spread.after_laying(self, cloth: Cloth) -> Spread? {
+  var next = self
+  next.lay(cloth) catch _ { return none }
+  next
+}
+
+pub fn Spread.after_resting(self, minutes: F64) -> Spread? {
+  var next = self
+  next.rest(minutes) catch _ { return none }
+  next
+}
+
 // Puts a layer on top, from one end of the table to the other, and lets go of it. It comes off the
 // roll as stretched as the spreading tension would ever make it.
 pub fn Spread.lay(edit self, cloth: Cloth) {
+  claim identical(@cloths(), (old self).cloths() + [cloth]) and identical(@setup, old @setup)
+
   tension = @setup.tension
   cell = Cell {
     strain: cloth.fabric.settled_strain(tension),
@@ -54,6 +72,8 @@ pub fn Spread.lay(edit self, cloth: Cloth) {
 // Lets time pass, in one step during which each cell's tension is taken to be constant.
 pub fn Spread.rest(edit self, minutes: F64) {
   require minutes > 0.0
+
+  claim identical(@cloths(), (old self).cloths()) and identical(@setup, old @setup)
 
   responses = @layers.map(layer => Response(layer.cloth.fabric, minutes))
   var cells = List<friction.Cell>()
