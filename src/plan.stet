@@ -8,7 +8,11 @@ import ./split as splits { Split, Stack }
 pub data Plan { split: Split, cuts: List<Cut>, ready: Size? }
 
 // The cut to recommend, or else the one after the longest wait.
-pub fn Plan.shown_cut(self) -> read Cut { @cuts[@ready else (@cuts.size - 1)] }
+pub fn Plan.shown_cut(self) -> read Cut {
+  claim if @ready is some(ready) { result == @cuts[ready] } else { @cuts.last() == result }
+
+  @cuts[@ready else (@cuts.size - 1)]
+}
 
 // No piece in any layer of this cut shrinks or grows by more than its tolerance.
 spec fn is_within_tolerance(job: Job, cut: Cut) -> Bool {
@@ -17,6 +21,27 @@ spec fn is_within_tolerance(job: Job, cut: Cut) -> Bool {
       -(piece.tolerance_mm else job.tolerance_mm)
         <= layer.shrinkage[index]
         <= (piece.tolerance_mm else job.tolerance_mm)
+    }
+  }
+}
+
+// If these stacks are cut after this many minutes, or after any longer wait that's tried, no piece
+// is spoiled. This looks only at the simulation, and not at any cut that the program has kept.
+pub spec fn is_safe(model: Model, split: Split, minutes: Int) -> Bool {
+  model.waits.has(minutes) and every wait, tried in model.waits {
+    if tried >= minutes { split_holds(model, split, wait) }
+  }
+}
+
+spec fn split_holds(model: Model, split: Split, wait: Int) -> Bool {
+  every stack in split.stacks { stack_holds(model, model.rolls_in(stack), wait) }
+}
+
+spec fn stack_holds(model: Model, rolls: [Size], wait: Int) -> Bool {
+  every level in 0..rolls.size {
+    every piece in model.job.pieces {
+      model.shrinkage_of(rolls, wait, level, piece) is some(shrinkage)
+        and shrinkage.abs() <= (piece.tolerance_mm else model.job.tolerance_mm)
     }
   }
 }
@@ -52,10 +77,28 @@ pub fn recommend(model: Model) -> Plan {
     not is_within_tolerance(model.job, longest)
   }
 
+  // The cut that's shown, whose wait is printed, is the safe one. No shorter wait is safe.
+  claim if succeeds and result.ready is not none {
+    is_within_tolerance(model.job, result.shown_cut())
+      and is_safe(model, result.split, result.shown_cut().minutes)
+  }
+
+  claim if succeeds and result.ready is not none {
+    every minutes in model.waits {
+      if minutes < result.shown_cut().minutes { not is_safe(model, result.split, minutes) }
+    }
+  }
+
   roll_layers = model.job.rolls.map(roll => Size(roll.layers))
   candidates = splits.candidates(roll_layers, model.job.max_stack_layers)
   split = candidates[first_that_works(model, candidates) else 0]
   cuts = model.forecast(split)
+  prove every wait, cut in cuts {
+    is_within_tolerance(model.job, cut) == split_holds(model, split, wait)
+  } by {
+    cut_matches_split(model, split, cut, wait)
+  }
+
   Plan { split, cuts, ready: first_lasting(model.job, cuts) }
 }
 
@@ -116,4 +159,17 @@ pub fn tolerance_of(job: Job, piece: Piece) -> Millimeters {
 pub fn allows(job: Job, piece: Piece, shrinkage: Millimeters) -> Bool {
   tolerance = tolerance_of(job, piece)
   -tolerance <= shrinkage <= tolerance
+}
+
+// A cut that has the split's figures is within tolerance just when the simulation's stacks are.
+proof fn cut_matches_split(model: Model, split: Split, cut: Cut, wait: Int) {
+  require split.layer_count == model.layer_rolls.size, cut.layers.size == split.layer_count
+  require every stack in split.stacks { model.has_stack(cut, wait, stack) }
+
+  claim if is_within_tolerance(model.job, cut) { split_holds(model, split, wait) }
+  claim if split_holds(model, split, wait) { is_within_tolerance(model.job, cut) }
+
+  prove every layer in 0..split.layer_count {
+    any stack in split.stacks { stack.start <= layer < stack.end }
+  }
 }
