@@ -1,21 +1,47 @@
 // Puts a plan into words: what to do, or why nothing works, and what to be wary of.
 import json
+import printf
 import ./job { Millimeters, Piece, Roll }
 import ./model { Model }
 import ./plan { Plan }
 import ./recovery
-import ./split { Stack }
+import ./split { Split, Stack }
 
 // A fit that misses a measurement by more than this can't be put down to reading a ruler.
 const max_miss_mm = 1.0
 
-pub fn lines(model: Model, chosen: Plan) -> List<Text> {
-  var advice: List<Text> = if chosen.ready is not none {
-    instructions(chosen)
+// The text begins by giving the plan's stacks and the shown cut's wait, or by saying that none
+// work.
+pub spec fn announces(text: [u8], chosen: Plan) -> Bool {
+  if chosen.ready is some(ready) {
+    ready < chosen.cuts.size
+      and instructions(chosen.split, chosen.cuts[ready].minutes).bytes.is_prefix_of(text)
   } else {
-    reasons(model)
+    "No stack height brings every piece within tolerance".bytes.is_prefix_of(text)
+  }
+}
+
+pub fn summary(model: Model, chosen: Plan) -> Text {
+  claim if succeeds { announces(result.bytes, chosen) }
+
+  var text = if chosen.ready is not none {
+    instructions(chosen.split, chosen.shown_cut().minutes)
+  } else {
+    "No stack height brings every piece within tolerance after {model.job.max_wait_hours} h."
   }
 
+  // The remarks have names in them, which could hold control characters.
+  for line in remarks(model, chosen) {
+    invariant announces(text.bytes, chosen)
+
+    text.add("\n{printf.replace_control_chars(line)}")
+  }
+
+  text
+}
+
+fn remarks(model: Model, chosen: Plan) -> List<Text> {
+  var advice: List<Text> = if chosen.ready is none { reasons(model) } else { [] }
   for index, roll in model.job.rolls {
     miss = model.cloths[index].fabric.worst_miss_mm(roll.recovery_tests)
     advice.append(warnings(roll, miss, chosen))
@@ -25,6 +51,15 @@ pub fn lines(model: Model, chosen: Plan) -> List<Text> {
 }
 
 pub fn duration(minutes: Int) -> Text {
+  claim if 0 <= minutes < 60 { result == "{minutes} min" }
+  claim every hours in 1..=10_000 {
+    every rest in 0..60 {
+      if minutes == 60 * hours + rest {
+        result == if rest == 0 { "{hours} h" } else { "{hours} h {rest} min" }
+      }
+    }
+  }
+
   match (minutes / 60, minutes % 60) {
     (0, _) => "{minutes} min"
     (hours, 0) => "{hours} h"
@@ -32,22 +67,21 @@ pub fn duration(minutes: Int) -> Text {
   }
 }
 
-fn instructions(chosen: Plan) -> List<Text> {
-  height = chosen.split.tallest().with_noun("layer", "layers")
-  stacks = chosen.split.stacks.size.with_noun("stack", "stacks")
-  [
-    "Stack height: up to {height}, in {stacks}",
-    "Resting time: {duration(chosen.shown_cut().minutes)} from when a stack's top layer is laid",
-  ]
+fn instructions(split: Split, minutes: Int) -> Text {
+  claim result
+    == "Stack height: up to {split.tallest().with_noun("layer", "layers")}, "
+      + "in {split.stacks.size.with_noun("stack", "stacks")}\n"
+      + "Resting time: {duration(minutes)} from when a stack's top layer is laid"
+
+  height = split.tallest().with_noun("layer", "layers")
+  stacks = split.stacks.size.with_noun("stack", "stacks")
+  "Stack height: up to {height}, in {stacks}\n"
+    + "Resting time: {duration(minutes)} from when a stack's top layer is laid"
 }
 
 // Single layers are the last split that's tried. So if none works, some roll fails by itself.
 fn reasons(model: Model) -> List<Text> {
-  var found: List<Text> = [
-    "No stack height brings every piece within tolerance after {model.job.max_wait_hours} h.",
-  ]
-
-  var start = 0
+  var found = List<Text>(), start = 0
   for roll in model.job.rolls {
     layer = plan.last_cut(model, Stack { start, end: start + 1 }).layers[0]
     start += roll.layers

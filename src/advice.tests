@@ -3,7 +3,7 @@ import ./samples { jersey_test, job_json, roll_json, stable_test }
 
 fn advice_for(source: Str) -> List<Text> {
   model = Model(jobs.read(source))
-  lines(model, plan.recommend(model))
+  summary(model, plan.recommend(model)).lines().map(line => Text(line))
 }
 
 expect [5, 60, 135, 2880].map(minutes => duration(minutes))
@@ -49,4 +49,13 @@ test "a poor fit and a wait outside the readings are warned of" {
   advice = advice_for(job_json([roll_json("a", 1, swatch)]))
   expect advice.count(line => line.starts_with("Warning")) == 1
   expect advice.any(line => line.contains(warning))
+}
+
+test "the resting time is the recommended cut's, and not the first or the longest" {
+  model = Model(jobs.read(job_json([roll_json("navy", 1)])))
+  var chosen = plan.recommend(model)
+  (ready, wait) = each((1, "10 min"), (12, "1 h 15 min"), (38, "11 h 30 min"))
+  chosen.ready = Size(ready)
+  expect summary(model, chosen).lines()[1]
+    == "Resting time: {wait} from when a stack's top layer is laid"
 }

@@ -3,7 +3,6 @@
 // Reads a job, and says how high to stack its fabric and how long to rest it before cutting.
 import cli
 import io
-import printf
 import system
 import ./advice
 import ./friction
@@ -31,9 +30,24 @@ fn report_error(exit_code: u8, message: Str) -> u8 {
 }
 
 fn run(source: [u8], as_csv: Bool) -> u8 {
+  // What's printed first is the plan that was made for this job, and the exit code is 0 just when
+  // that has a wait, which is then safe.
+  claim if succeeds {
+    any plan.recommend(model) returned chosen {
+      identical(model.job, job.read(source))
+        and (result == 0) == (chosen.ready is not none)
+        and (result != 0 or plan.is_safe(model, chosen.split, chosen.shown_cut().minutes))
+        and if as_csv {
+          any io.print_error(text) returned _ { advice.announces(text.bytes, chosen) }
+        } else {
+          io.printed() is some(text) and advice.announces(text, chosen)
+        }
+    }
+  }
+
   model = Model(job.read(source))
   chosen = plan.recommend(model)
-  summary = advice.lines(model, chosen).map(line => printf.replace_control_chars(line)).join("\n")
+  summary = advice.summary(model, chosen)
   if as_csv { io.print_error(summary) }
   output = if as_csv {
     report.spreadsheet(model, chosen)

@@ -20,7 +20,12 @@ pub spec fn layers_before(stacks: [Stack], index: Int) -> Int {
   if 0 < index <= stacks.size { stacks[index - 1].end } else { 0 }
 }
 
-pub fn Split.tallest(self) -> Int { @stacks.map(stack => stack.height()).max() else 0 }
+pub fn Split.tallest(self) -> Int {
+  claim every stack in @stacks { stack.end - stack.start <= result }
+  claim @stacks.is_empty() or any stack in @stacks { stack.end - stack.start == result }
+
+  @stacks.map(stack => stack.height()).max() else 0
+}
 
 pub spec fn Split.fits(self, layer_count: Int, max_height: Int) -> Bool {
   @layer_count == layer_count and every stack in @stacks { stack.end - stack.start <= max_height }
