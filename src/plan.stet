@@ -89,6 +89,19 @@ pub fn recommend(model: Model) -> Plan {
     }
   }
 
+  // If any split that's tried has a safe wait, there's a recommendation, with no more stacks.
+  spec tried =
+    splits.candidates(model.job.rolls.map(roll => Size(roll.layers)), model.job.max_stack_layers)
+  claim if succeeds {
+    every other in tried {
+      every minutes in model.waits {
+        if is_safe(model, other, minutes) {
+          result.ready is not none and result.split.stacks.size <= other.stacks.size
+        }
+      }
+    }
+  }
+
   roll_layers = model.job.rolls.map(roll => Size(roll.layers))
   candidates = splits.candidates(roll_layers, model.job.max_stack_layers)
   split = candidates[first_that_works(model, candidates) else 0]
@@ -105,17 +118,43 @@ pub fn recommend(model: Model) -> Plan {
 // Whether a stack works depends only on the rolls that its layers come from, and many stacks have
 // the same ones. So each kind is simulated once.
 fn first_that_works(model: Model, candidates: [Split]) -> Size? {
+  spec longest = model.waits.size - 1
+  claim if succeeds and result is some(index) {
+    index < candidates.size and split_holds(model, candidates[index], longest)
+  }
+
+  claim if succeeds {
+    every index in 0..(result else candidates.size) {
+      not split_holds(model, candidates[index], longest)
+    }
+  }
+
   var verdicts = Map<List<Size>, Bool>()
   for index, split in candidates {
+    invariant every rolls, verdict in verdicts { verdict == stack_holds(model, rolls, longest) }
+    invariant every earlier in 0..index { not split_holds(model, candidates[earlier], longest) }
+
     works = split.stacks.all(stack => {
+      invariant every rolls, verdict in verdicts { verdict == stack_holds(model, rolls, longest) }
+
       rolls = model.layer_rolls[stack.start..stack.end]
-      verdicts.get_or_insert_by(rolls, () => holds_size(model.job, last_cut(model, stack)))
+      verdicts.get_or_insert_by(rolls, () => stack_works(model, stack))
     })
 
     if works { return index }
   }
 
   none
+}
+
+fn stack_works(model: Model, stack: Stack) -> Bool {
+  require stack.start <= stack.end <= model.layer_rolls.size
+
+  claim if succeeds {
+    result == stack_holds(model, model.rolls_in(stack), model.waits.size - 1)
+  }
+
+  holds_size(model.job, last_cut(model, stack))
 }
 
 pub fn last_cut(model: Model, stack: Stack) -> Cut {

@@ -42,6 +42,11 @@ pub fn candidates(roll_layers: [Size], max_height: Size) -> List<Split> {
     every earlier in 0..later { result[earlier].stacks.size <= result[later].stacks.size }
   }
 
+  // No height is left out, with the rolls together or apart.
+  claim every height in 1..=min(max_height, roll_layers.sum()) {
+    result.has(evenly([roll_layers.sum()], height)) and result.has(evenly(roll_layers, height))
+  }
+
   total = roll_layers.sum()
   var splits: List<Split> = [evenly([total], max_height)]
   for height in reverse 1..=min(max_height, total) {
@@ -57,12 +62,17 @@ pub fn evenly(runs: [Size], max_height: Size) -> Split {
   require max_height >= 1
 
   claim result.fits(runs.sum(), max_height)
+  claim result.stacks.size == runs.sum(run => run.ceil_div(max_height))
 
   var split = Split {}
   for index, run in runs {
+    invariant split.stacks.size == runs[..index].sum(earlier => earlier.ceil_div(max_height))
+
     var left = run
     while left > 0 {
       invariant split.fits(runs[..index].sum() + run - left, max_height)
+      invariant split.stacks.size + left.ceil_div(max_height)
+        == runs[..index].sum(earlier => earlier.ceil_div(max_height)) + run.ceil_div(max_height)
 
       height = left.ceil_div(left.ceil_div(max_height))
       split.add_stack(height)

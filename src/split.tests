@@ -23,3 +23,14 @@ test "every split has each layer once, in order" (rolls: [Few; 3], max_height: F
     expect split.tallest() <= max_height
   }
 }
+
+test "a roll's stacks differ by at most one layer" (layers: Few, max_height: Few) {
+  heights = evenly([layers], max_height).heights()
+  expect heights.all(height => heights.all(other => height <= other + 1))
+}
+
+test "of two splits with as many stacks, the higher one comes first, and then the mixed one" {
+  expect candidates([4, 2], 4).map(split => split.heights())
+    == [[3, 3], [4, 2], [2, 2, 2], [1, 1, 1, 1, 1, 1]]
+  expect candidates([7, 1], 4).map(split => split.heights())[..3] == [[4, 4], [4, 3, 1], [3, 3, 2]]
+}
