@@ -97,6 +97,16 @@ pub fn read(source: [u8]) -> Job {
     every roll in result.rolls { not roll.recovery_tests.is_empty() }
   }
 
+  // The job is just what the source holds.
+  claim if succeeds { identical(result, json.decode<Job>(source)) }
+
+  // A roll with no test is refused by its name, whatever else is wrong with a job that can be read.
+  claim if json.decode<Job>(source) returns entered {
+    every roll in entered.rolls {
+      if roll.recovery_tests.is_empty() { fails :untested(names) and names.has(roll.name) }
+    }
+  }
+
   // The lenient reader goes first, so that a roll whose tests are null is refused by name too.
   job = json.decode<Job>(source) catch e { fail Refusal.unreadable("{e}") }
   untested = untested_rolls(job.rolls)

@@ -62,3 +62,49 @@ test "damaged input is read or refused" (position: u16, new_byte: u8?) {
   if new_byte is some(byte) { input[index] = byte } else { input.truncate(index) }
   _ = read(input) catch refusal { expect not refusal.message().is_empty() }
 }
+
+test "the refusal names just the rolls that have no test" (is_tested: [Bool; 5]) {
+  var rolls = List<Text>(), names = List<Text>()
+  for index, has_test in is_tested {
+    rolls.push(roll_json("r{index}", 1, if has_test { jersey_test } else { "" }))
+    if not has_test { names.push("\"r{index}\"") }
+  }
+
+  expect refusal_of(job_json(rolls)) == match names.size {
+    0 => "accepted"
+    1 => "no recovery test for roll {names[0]}"
+    else => "no recovery test for rolls {names.join(", ")}"
+  }
+}
+
+test "a test needs three readings, which may be at its stretched or relaxed length" {
+  swatch = `
+    {"tension_n_per_m": 20, "stretched_mm": 530, "relaxed_mm": 500, "readings": [
+      {"minutes": 1, "mm": 530}, {"minutes": 60, "mm": 500}MORE]}
+    `
+
+  expect refusal_with(jersey_test, swatch.replace("MORE", `, {"minutes": 9, "mm": 510}`))
+    == "accepted"
+  expect refusal_with(jersey_test, swatch.replace("MORE", ""))
+    == `recovery test 1 of roll "navy": it needs at least three readings`
+}
+
+test "rolls' names that differ only in case or surrounding spaces are the same" {
+  other = each("Navy", " navy ")
+  expect refusal_of(job_json([roll_json("navy", 1), roll_json(other, 1)]))
+    == "two rolls are named \"{other}\""
+}
+
+test "a number that's too fine or given twice is refused, and not rounded or chosen" {
+  expect refusal_with(
+    `"tolerance_mm": 4`,
+    each(`"tolerance_mm": 3.96`, `"tolerance_mm": 4, "tolerance_mm": 40`),
+  ).contains("tolerance_mm")
+  expect refusal_with("0.75", "0.7504").contains("pieces[1].length_m")
+}
+
+test "the longest wait is two days unless it's given" {
+  source = job_json([roll_json("navy", 1)])
+  expect read(source).max_wait_hours == 12
+  expect read(source.replace(`"max_wait_hours": 12,`, "")).max_wait_hours == 48
+}

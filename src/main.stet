@@ -45,6 +45,10 @@ fn run(source: [u8], as_csv: Bool) -> u8 {
     }
   }
 
+  // Nothing is printed for a job that's refused, or whose simulation fails.
+  claim before io.with_stdout(_) { plan.recommend returned _ }
+  claim before io.print_error(_) { plan.recommend returned _ }
+
   model = Model(job.read(source))
   chosen = plan.recommend(model)
   summary = advice.summary(model, chosen)
