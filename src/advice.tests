@@ -1,5 +1,6 @@
 import ./job as jobs
 import ./samples { jersey_test, job_json, roll_json, stable_test }
+import ./split
 
 fn advice_for(source: Str) -> List<Text> {
   model = Model(jobs.read(source))
@@ -58,4 +59,39 @@ test "the resting time is the recommended cut's, and not the first or the longes
   chosen.ready = Size(ready)
   expect summary(model, chosen).lines()[1]
     == "Resting time: {wait} from when a stack's top layer is laid"
+}
+
+test "a reason gives the shrinkage of a single layer, however many were ordered" {
+  source = job_json([roll_json("navy", 3)]).replace(`"rolls"`, `"table_friction": 1.0, "rolls"`)
+  model = Model(jobs.read(source))
+  single = model.forecast(split.evenly([3], 1)).last() else panic("there's a wait")
+  expect advice_for(source)[1].contains("is off by {single.layers[0].shrinkage[1]} mm: ")
+}
+
+test "a piece is only to be moved if it's nearer to an end than the fabric draws in" {
+  model = Model(jobs.read(job_json([roll_json("navy", 1)])))
+  piece = Piece { name: "cuff", start_m: each(0.05, 3.45), length_m: 0.5 }
+  expect remedy(model, piece, 50.1).ends_with("move the piece farther in")
+  expect remedy(model, piece, 50).starts_with("try less tension")
+}
+
+test "a miss of over 1 mm is warned of, and a wait at the first or last reading isn't" {
+  model = Model(jobs.read(job_json([roll_json("navy", 1)])))
+  roll = model.job.rolls[0]
+  var chosen = plan.recommend(model)
+  (minutes, is_covered) = each((1, true), (1440, true), (1441, false))
+  for edit cut in chosen.cuts { cut.minutes = minutes }
+  expect warnings(roll, 1.0, chosen).size == if is_covered { 0 } else { 1 }
+  expect warnings(roll, 1.01, chosen).size == if is_covered { 1 } else { 2 }
+}
+
+test "the warnings take in all of a roll's tests" {
+  late = stable_test.replace(`"minutes": 1,`, `"minutes": 20,`).replace("501", "500.5")
+  mistyped = stable_test.replace("500.4", "504")
+  expect advice_for(job_json([roll_json("a", 1, "{late}, {stable_test}")])).size == 2
+
+  [_, _, warning] = advice_for(job_json([
+    roll_json("a", 1, "{stable_test}, {stable_test}, {stable_test}, {mistyped}"),
+  ])) else panic("there's one warning")
+  expect warning.starts_with(`Warning: the model misses a measurement of roll "a" by 2.`)
 }

@@ -82,3 +82,70 @@ test "the spreadsheet has a row for each piece of each layer" {
     "2,3,gray,back,90,-4.1,4.0,no",
   ]
 }
+
+// The back has a tolerance of its own, and the recommended cut is neither the first nor the last.
+fn made_up_with_later_cut() -> (Model, Plan) {
+  source = job_json([roll_json("navy", 2)])
+    .replace("0.75", `0.75, "tolerance_mm": 9`)
+    .replace(
+      `"rolls"`,
+      `"table_friction": 0.25, "layer_friction": 0.7, "minutes_per_layer": 2.5, "rolls"`,
+    )
+  var cuts: List<Cut> = [
+    cut_of(5, [(4.1, 8), (1, -9.1)]),
+    cut_of(90, [(1.5, 9), (-2, 5)]),
+    cut_of(120, [(0.1, 0.2), (0.3, 0.4)]),
+  ]
+
+  cuts[1].layers[1].draw_in = 41
+  (Model(jobs.read(source)), Plan { split: split.evenly([2], 2), cuts, ready: 1 })
+}
+
+const expected_with_later_cut = """
+  stack  height  ends draw in  from the bottom
+      1       2       41.0 mm  2 of navy
+
+  Shrinkage in mm if cut after 1 h 30 min. A negative number is growth, and * is out of tolerance.
+
+  piece  count  tolerance  worst   in layer
+  front      2        4.0   -2.0          2
+  back       2        9.0    9.0          1
+
+  By layer, from the bottom of each stack
+  stack  layer  roll  front   back
+      1      1  navy    1.5    9.0
+      1      2  navy   -2.0    5.0
+
+  By wait
+  wait        worst  pieces out of tolerance
+  5 min        -9.1                   2 of 4
+  1 h 30 min    9.0                   0 of 4
+
+  roll  layers  stretch when laid  fit misses by
+  navy       2              3.00%         0.0 mm
+
+  Friction is 0.25 on the table and 0.7 between layers. A layer is laid every 2.5 min.
+  """
+
+test "the report and the spreadsheet show the recommended cut, by each piece's own tolerance" {
+  (model, chosen) = made_up_with_later_cut()
+  expect text(model, chosen) == expected_with_later_cut + "\n"
+  expect csv.rows(spreadsheet(model, chosen), ',').map(cells => cells.join(","))[1..] == [
+    "1,1,navy,front,90,1.5,4.0,yes",
+    "1,1,navy,back,90,9.0,9.0,yes",
+    "1,2,navy,front,90,-2.0,4.0,yes",
+    "1,2,navy,back,90,5.0,9.0,yes",
+  ]
+}
+
+type CutIndex = Int where 0 <= it < 40
+
+test "a long timeline is thinned out, but runs from the first wait to the recommended one" (
+  ready: CutIndex,
+) {
+  var (model, chosen) = made_up(ready, 4)
+  chosen.cuts = List.filled_by(40, index => cut_of(index + 1, [(1, 2)]))
+  rows = timeline(model, chosen).lines()[2..]
+  expect rows[0].starts_with("1 min ") and rows[rows.size - 1].starts_with("{ready + 1} min ")
+  expect min(ready + 1, 5) <= rows.size <= 9
+}
