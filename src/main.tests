@@ -1,7 +1,12 @@
 // These tests run the real main on a simulated machine.
 import csv
+import json
+import random
 import server/scenarios { CommandResult, run_command }
+import ./job { Job, Meters, Millimeters, Piece, Reading, RecoveryTest, Roll }
+import ./recovery
 import ./samples { job_json, roll_json, stable_test }
+import ./spread { Cloth, Setup, Spread }
 
 fn with_job(source: Str, scene: fn()) {
   scenarios.run(main, autostart: false, files: [("job.json", source)], scene)
@@ -69,4 +74,178 @@ test "a name can't put control characters on the terminal" with scenarios {
     outcome = run_command(each("job.json", "--csv job.json"))
     expect not (outcome.stdout + outcome.stderr).chars.any(c => c == '\u{1b}' or c == '\u{9b}')
   })
+}
+
+fn any_swatch(edit rng: random.Rng) -> RecoveryTest {
+  (stretch, creep_minutes) = (3.0 + 25.0 * rng.float(), 3.0 + 30.0 * rng.float())
+  RecoveryTest {
+    tension_n_per_m: 15.0 + 10.0 * rng.float(),
+    stretched_mm: 500.0 + stretch,
+    relaxed_mm: 500.0,
+    readings: [2.0, 15.0, 60.0].map(minutes => {
+      Reading { minutes, mm: 500.0 + 0.6 * stretch * (-minutes / creep_minutes).exp() }
+    }),
+  }
+}
+
+// Every number is drawn, so none can be mistaken for another or for a default.
+fn any_job(seed: u32) -> Job {
+  var rng = random.new(seed), rolls = List<Roll>()
+  for name in ["navy", "gray"] {
+    var recovery_tests = List<RecoveryTest>()
+    for _ in 0..rng.between(1, 2) { recovery_tests.push(any_swatch(edit rng)) }
+    weight_gsm = 100.0 + 250.0 * rng.float()
+    rolls.push(Roll { name, weight_gsm, layers: rng.between(1, 3), recovery_tests })
+  }
+
+  var pieces = List<Piece>()
+  for name in ["front", "back"] {
+    start_m = Meters.units(rng.between(50, 2000))
+    pieces.push(Piece { name, start_m, length_m: Meters.units(rng.between(200, 900)) })
+  }
+
+  pieces[rng.below(2)].tolerance_mm = Millimeters.units(rng.between(5, 50))
+  Job {
+    table_length_m: Meters.units(rng.between(3000, 7000)),
+    spreading_tension_n_per_m: 4.0 + 12.0 * rng.float(),
+    tolerance_mm: Millimeters.units(rng.between(5, 50)),
+    max_stack_layers: rng.between(2, 4),
+    max_wait_hours: 1,
+    minutes_per_layer: 0.5 + 8.0 * rng.float(),
+    table_friction: 0.1 + 0.3 * rng.float(),
+    layer_friction: 0.2 + 0.6 * rng.float(),
+    rolls,
+    pieces,
+  }
+}
+
+// Lays the rolls of these names as a supervisor would, with none of the model's or the plan's code.
+fn laid_by_hand(entered: Job, names: [Text]) -> Spread {
+  var pile = Spread(Setup {
+    table_length: F64(entered.table_length_m),
+    tension: entered.spreading_tension_n_per_m,
+    table_friction: entered.table_friction,
+    layer_friction: entered.layer_friction,
+  })
+
+  for level, name in names {
+    roll = entered.rolls.first_where(roll => roll.name == name) else panic("it was entered")
+    if level > 0 { pile.rest(entered.minutes_per_layer) }
+    pile.lay(Cloth { fabric: recovery.fit(roll.recovery_tests), weight_gsm: roll.weight_gsm })
+  }
+
+  pile
+}
+
+// In millimeters, for each piece of each layer from the bottom up.
+fn shrinkages_by_hand(entered: Job, pile: Spread, height: Size) -> List<F64> {
+  var found = List<F64>()
+  for level in 0..height {
+    for piece in entered.pieces {
+      (start, end) = (F64(piece.start_m), F64(piece.start_m + piece.length_m))
+      found.push(1000.0 * pile.shrinkage(level, start, end))
+    }
+  }
+
+  found
+}
+
+data TimedRow is csv.Csv {
+  stack: Int,
+  roll: Text,
+  piece: Text,
+  wait_minutes: Int,
+  shrinkage_mm: F64,
+}
+
+// Follows the advice that's printed for a job whose longest wait is an hour.
+fn expect_advice_holds(entered: Job) {
+  outcome = run_command("--csv -", input: json.encode(entered))
+  rows = csv.decode<TimedRow>(outcome.stdout, ',')
+  ordered = entered.rolls.flat_map(roll => List.filled(roll.layers, roll.name))
+  expect rows.map(row => "{row.roll} {row.piece}")
+    == ordered.flat_map(roll => entered.pieces.map(piece => "{roll} {piece.name}"))
+
+  wait = rows[0].wait_minutes
+  tolerances = entered.pieces.map(piece => F64(piece.tolerance_mm else entered.tolerance_mm))
+  var spoiled_at = Set<Int>()
+  for stack in rows.chunks_by(row => row.stack) {
+    names = stack.filter(row => row.piece == "front").map(row => row.roll)
+    expect names.size <= entered.max_stack_layers
+
+    var pile = laid_by_hand(entered, names)
+    for minutes in 5..=60 by 5 {
+      pile.rest(5.0)
+      for at, mm in shrinkages_by_hand(entered, pile, names.size) {
+        if mm.abs() > tolerances[at % 2] { spoiled_at.add(minutes) }
+        if minutes == wait {
+          printed = stack[at].shrinkage_mm
+          expect printed.abs() >= mm.abs() - 1e-9 and (printed - mm).abs() <= 0.1 + 1e-9
+        }
+      }
+    }
+  }
+
+  last_spoiled = spoiled_at.keys().max() else 0
+  if last_spoiled == 60 {
+    expect outcome.exit_code == 1 and wait == 60
+    expect outcome.stderr.starts_with("No stack height")
+      and not outcome.stderr.contains("Resting time")
+  } else {
+    expect outcome.exit_code == 0 and wait == last_spoiled + 5
+    expect outcome.stderr.contains(
+      "\nResting time: {if wait < 60 { "{wait} min" } else { "1 h" }} from "
+    )
+  }
+}
+
+test "what's printed is what laying the stacks by hand gives" (seed: u32) with scenarios {
+  set_time_limit(120s)
+  with_job("", () => expect_advice_holds(any_job(seed)))
+}
+
+test "the report follows the advice, with the spreadsheet's figures" with scenarios {
+  with_job(job_json([roll_json("navy", 2), roll_json("gray", 1, stable_test)]), () => {
+    (text, sheet) = (run_command("job.json"), run_command("--csv job.json"))
+    expect text.exit_code == 0
+      and text.stderr == ""
+      and text.stdout.starts_with(sheet.stderr + "\n")
+
+    lines = text.stdout.lines().map(line => line.words().list().join(" "))
+    for pair in csv.decode<Row>(sheet.stdout, ',').chunks(2) {
+      figures = pair.map(row => row.shrinkage_mm.to_fixed(1)).join(" ")
+      expect lines.has("{pair[0].stack} {pair[0].layer} {pair[0].roll} {figures}")
+    }
+  })
+}
+
+// The proofs cover only the waits that are tried, and a supervisor may cut between two of them.
+test "a later cut is within tolerance between the waits that are tried too" {
+  set_time_limit(120s)
+  var entered = any_job(u32(each(0..8)))
+  (entered.max_wait_hours, entered.tolerance_mm) = (6, 4)
+
+  // The pieces are moved clear of the ends, so that each of these jobs has a wait.
+  entered.table_length_m += 0.2
+  for edit piece in entered.pieces {
+    piece = Piece { ..piece, start_m: piece.start_m + 0.1, tolerance_mm: none }
+  }
+
+  model = Model(entered)
+  chosen = plan.recommend(model)
+  expect chosen.ready is not none
+  for stack in chosen.split.stacks {
+    names = model.layer_rolls[stack.start..stack.end].map(roll => Text(entered.rolls[roll].name))
+    var pile = laid_by_hand(entered, names), rested = 0
+    for minutes in model.waits {
+      if rested >= chosen.shown_cut().minutes {
+        var between = copy pile
+        between.rest(F64(minutes - rested) / 2.0)
+        expect shrinkages_by_hand(entered, between, names.size).all(mm => mm.abs() <= 4.0)
+      }
+
+      pile.rest(F64(minutes - rested))
+      rested = minutes
+    }
+  }
 }
