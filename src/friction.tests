@@ -68,3 +68,7 @@ test "joints hold no more than their grip, and slip only when they hold that muc
 
   expect_coulomb(cells, per_layer, tensions(cells, per_layer, 1e-9))
 }
+
+test "forces that can't be balanced are a failure, and not an answer" {
+  expect tensions(row_of(F64.infinity(), 4.0), 4, 1e-8) fails Unbalanced {}
+}
