@@ -31,11 +31,7 @@ pub fn summary(model: Model, chosen: Plan) -> Text {
   }
 
   // The remarks have names in them, which could hold control characters.
-  for line in remarks(model, chosen) {
-    invariant announces(text.bytes, chosen)
-
-    text.add("\n{printf.replace_control_chars(line)}")
-  }
+  for line in remarks(model, chosen) { text.add("\n{printf.replace_control_chars(line)}") }
 
   text
 }

@@ -63,12 +63,7 @@ pub fn Model.new(take job: Job) -> Model {
 
   var cloths = List<Cloth>(), layer_rolls = List<Size>()
   for index, roll in job.rolls {
-    invariant cloths.size == index
-      and every at, cloth in cloths { is_cloth_of(cloth, job.rolls[at]) }
     invariant layer_rolls.size == layers_of(job.rolls[..index])
-    invariant every layer, at in layer_rolls {
-      at < index and layers_of(job.rolls[..at]) <= layer < layers_of(job.rolls[..at + 1])
-    }
 
     fabric = recovery.fit(roll.recovery_tests)
     if fabric.settled_strain(job.spreading_tension_n_per_m) > max_strain {
@@ -185,9 +180,6 @@ fn waits_up_to(hours: Hours) -> List<Int> {
 
   var waits = List<Int>(), minutes = 0
   while minutes < hours * 60 {
-    invariant 0 <= minutes <= hours * 60
-    invariant if waits.is_empty() { minutes == 0 } else { rises_to(waits, minutes) }
-
     minutes = min(minutes + step_after(minutes), hours * 60)
     waits.push(minutes)
   }

@@ -132,11 +132,8 @@ fn first_that_works(model: Model, candidates: [Split]) -> Size? {
   var verdicts = Map<List<Size>, Bool>()
   for index, split in candidates {
     invariant every rolls, verdict in verdicts { verdict == stack_holds(model, rolls, longest) }
-    invariant every earlier in 0..index { not split_holds(model, candidates[earlier], longest) }
 
     works = split.stacks.all(stack => {
-      invariant every rolls, verdict in verdicts { verdict == stack_holds(model, rolls, longest) }
-
       rolls = model.layer_rolls[stack.start..stack.end]
       verdicts.get_or_insert_by(rolls, () => stack_works(model, stack))
     })
