@@ -45,7 +45,7 @@ fn run(source: [u8], as_csv: Bool) -> u8 {
     }
   }
 
-  // Nothing is printed for a job that's refused, or whose simulation fails.
+  // Nothing is printed until there's a plan, and so nothing for a job that's refused.
   claim before io.with_stdout(_) { plan.recommend returned _ }
   claim before io.print_error(_) { plan.recommend returned _ }
 
