@@ -48,6 +48,7 @@ fn run(source: [u8], as_csv: Bool) -> u8 {
   // Nothing is printed until there's a plan, and so nothing for a job that's refused.
   claim before io.with_stdout(_) { plan.recommend returned _ }
   claim before io.print_error(_) { plan.recommend returned _ }
+  claim never uses Stdout except [io.with_stdout]
 
   model = Model(job.read(source))
   chosen = plan.recommend(model)

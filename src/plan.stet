@@ -89,9 +89,11 @@ pub fn recommend(model: Model) -> Plan {
     }
   }
 
-  // If any split that's tried has a safe wait, there's a recommendation, with no more stacks.
+  // The split is one of those that are tried. If any of them has a safe wait, there's a
+  // recommendation, with no more stacks.
   spec tried =
     splits.candidates(model.job.rolls.map(roll => Size(roll.layers)), model.job.max_stack_layers)
+  claim if succeeds { tried.has(result.split) }
   claim if succeeds {
     every other in tried {
       every minutes in model.waits {
