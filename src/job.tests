@@ -24,6 +24,17 @@ test "every roll without a test is named, whether its list is empty, null or mis
     == `no recovery test for rolls "red", "gray"`
 }
 
+test "a roll that hasn't been measured at all is named too" {
+  unmeasured = `{"name": "red", "layers": 3}`
+  expect refusal_of(job_json([roll_json("navy", 2), unmeasured]))
+    == `no recovery test for roll "red"`
+}
+
+test "a blank that's left where a test should be is no test" {
+  blank = each("[\{}]", "[null]", "\{}", `""`, `"to do"`, "false")
+  expect refusal_with("[{jersey_test}]", blank) == `no recovery test for roll "navy"`
+}
+
 test "a test that can't be right is refused by its roll's name" {
   start = `recovery test 1 of roll "navy": `
   expect refusal_with("530", "500") == start + "stretched_mm has to be more than relaxed_mm"
