@@ -1,3 +1,4 @@
+import random
 import ./samples { jersey_test, job_json, roll_json }
 
 fn refusal_of(source: Str) -> Text {
@@ -86,6 +87,40 @@ test "the refusal names just the rolls that have no test" (is_tested: [Bool; 5])
     1 => "no recovery test for roll {names[0]}"
     else => "no recovery test for rolls {names.join(", ")}"
   }
+}
+
+// Removes, misspells or spoils one field, at any depth. Rolls keep their names and their tests.
+fn spoil(edit tree: json.Tree, edit rng: random.Rng) {
+  match edit tree {
+    :list(items) => {
+      if not items.is_empty() { spoil(edit items[rng.below(items.size)], edit rng) }
+    }
+    :object(fields) => {
+      name = Text(rng.choice(fields.names) else return)
+      var value = tree.remove(name) else panic("it has that field")
+      if name is "rolls" | "recovery_tests" | "name" or value is :list(_) and rng.below(2) == 0 {
+        spoil(edit value, edit rng)
+        _ = tree.put(name, value)
+      } else {
+        junk = rng.choice(["null", "-1", "1e99", `"ten"`, "[1]"]) else panic("there's junk")
+        match rng.below(3) {
+          0 => {}
+          1 => _ = tree.put("{name}x", value)
+          else => _ = tree.put(name, json.decode<json.Tree>(junk))
+        }
+      }
+    }
+    else => {}
+  }
+}
+
+test "an untested roll is named whatever else is wrong with the job" (seed: u32) {
+  var rng = random.new(seed), rolls: List<Text> = [roll_json("navy", 2), roll_json("gray", 1)]
+  rolls.insert(rng.below(3), roll_json("red", 1, ""))
+
+  var entered = json.decode<json.Tree>(job_json(rolls))
+  for _ in 0..rng.between(1, 4) { spoil(edit entered, edit rng) }
+  expect refusal_of(entered.json()) == `no recovery test for roll "red"`
 }
 
 test "a test needs three readings, which may be at its stretched or relaxed length" {
