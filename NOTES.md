@@ -22,6 +22,7 @@
 - A piece's place is on the table, not on the fabric. If a layer's end draws in from under a piece, the missing length counts as shrinkage.
 - If nothing works, the report names each piece that fails even in a single layer. It then shows the split with the fewest stacks after the longest wait, and says that this isn't a recommendation.
 - A warning is printed if the fit misses a measurement by more than 1 mm, or if the wait lies outside a roll's readings. It doesn't change the exit code.
+- A roll has no recovery test if `recovery_tests` is missing, or is a blank such as `null`, `[]`, `[{}]` or `"to do"`. Such rolls are named before any other mistake is reported.
 - A recovery test is refused, by its roll's name, if it shows no stretch or has a reading outside its relaxed and stretched lengths. So is a roll that the spreading tension would more than double in length.
 - A job is refused if it has an unknown field, no rolls, no pieces, a piece past the table's end, or two rolls or two pieces whose names differ at most in case or surrounding spaces. Pieces may overlap along the table.
 - Places and lengths on the table are given to the millimeter, tolerances to 0.1 mm, and the longest wait in whole hours. A job is refused if one is finer than that, or if any field is given twice. Every number has a generous range, listed at the top of src/job.stet, and a refusal states it.

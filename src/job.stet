@@ -29,14 +29,9 @@ pub data RecoveryTest {
   readings: List<Reading>,
 }
 
-pub data Roll {
-  name: Name,
-  weight_gsm: Weight,
-  layers: LayerCount,
+type RecoveryTests = List<RecoveryTest> where not it.is_empty()
 
-  // This may be left out, so that the roll is refused by its name and not by its place in the file.
-  recovery_tests: List<RecoveryTest> = [],
-}
+pub data Roll { name: Name, weight_gsm: Weight, layers: LayerCount, recovery_tests: RecoveryTests }
 
 pub data Piece { name: Name, start_m: Position, length_m: Length, tolerance_mm: Tolerance? = none }
 
@@ -54,6 +49,12 @@ pub data Job {
 }
 
 Job is Json
+
+// As much of a job as it takes to name the rolls that have no test. The rest may hold anything.
+data Listing { rolls: List<ListedRoll> }
+data ListedRoll { name: Name, recovery_tests: json.Tree = :null }
+
+Listing is Json
 
 pub table TestFault | message: Str {
   too_few_readings  | "it needs at least three readings"
@@ -93,42 +94,51 @@ pub fn Refusal.message(self) -> Text {
 }
 
 pub fn read(source: [u8]) -> Job {
-  claim if succeeds {
-    every roll in result.rolls { not roll.recovery_tests.is_empty() }
-  }
-
   // The job is just what the source holds.
-  claim if succeeds { identical(result, json.decode<Job>(source)) }
+  claim if succeeds { identical(result, json.decode_strict<Job>(source)) }
 
-  // A roll with no test is refused by its name, whatever else is wrong with a job that can be read.
-  claim if json.decode<Job>(source) returns entered {
-    every roll in entered.rolls {
-      if roll.recovery_tests.is_empty() { fails :untested(names) and names.has(roll.name) }
+  // A roll with no test is refused by its name, whatever else is wrong with the job.
+  claim if json.decode<Listing>(source) returns listed {
+    every roll in listed.rolls {
+      if roll.is_untested() { fails :untested(names) and names.has(roll.name) }
     }
   }
 
-  // The lenient reader goes first, so that a roll whose tests are null is refused by name too.
-  job = json.decode<Job>(source) catch e { fail Refusal.unreadable("{e}") }
-  untested = untested_rolls(job.rolls)
+  // If not even this can be read, the strict reader says why more exactly.
+  listing = json.decode<Listing>(source) catch _ { Listing { rolls: [] } }
+  untested = untested_rolls(listing.rolls)
   if not untested.is_empty() { fail Refusal.untested(untested) }
 
-  _ = json.decode_strict<Job>(source) catch e { fail Refusal.unreadable("{e}") }
+  job = json.decode_strict<Job>(source) catch e { fail Refusal.unreadable("{e}") }
   check_rolls(job.rolls)
   check_pieces(job.pieces, job.table_length_m)
   job
 }
 
-fn untested_rolls(rolls: [Roll]) -> List<Text> {
+fn untested_rolls(rolls: [ListedRoll]) -> List<Text> {
   claim every roll in rolls {
-    if roll.recovery_tests.is_empty() { result.has(roll.name) }
+    if roll.is_untested() { result.has(roll.name) }
   }
 
   claim every name in result {
-    any roll in rolls { roll.name == name and roll.recovery_tests.is_empty() }
+    any roll in rolls { roll.name == name and roll.is_untested() }
   }
 
-  rolls.filter(roll => roll.recovery_tests.is_empty()).map(roll => roll.name)
+  rolls.filter(roll => roll.is_untested()).map(roll => roll.name)
 }
+
+// Any object with a field is an attempt at a test, whose mistakes get refusals of their own.
+fn ListedRoll.is_untested(self) -> Bool {
+  claim if @recovery_tests is :null { result }
+  claim if @recovery_tests is :list(tests) and tests.is_empty() { result }
+
+  match @recovery_tests {
+    :list(tests) => not tests.any(swatch => has_fields(swatch))
+    else => not has_fields(@recovery_tests)
+  }
+}
+
+fn has_fields(tree: json.Tree) -> Bool { tree is :object(fields) and not fields.names.is_empty() }
 
 fn check_rolls(rolls: [Roll]) {
   if rolls.is_empty() { fail Refusal.no_rolls }

@@ -36,6 +36,12 @@ test "a blank that's left where a test should be is no test" {
   expect refusal_with("[{jersey_test}]", blank) == `no recovery test for roll "navy"`
 }
 
+test "a test that's incomplete or outside its list is refused for that" {
+  expect refusal_with(`"relaxed_mm": 500,`, "")
+    == `"rolls[0].recovery_tests[0].relaxed_mm": is needed`
+  expect refusal_with("[{jersey_test}]", jersey_test) == `"rolls[0].recovery_tests": must be a list`
+}
+
 test "a test that can't be right is refused by its roll's name" {
   start = `recovery test 1 of roll "navy": `
   expect refusal_with("530", "500") == start + "stretched_mm has to be more than relaxed_mm"
@@ -146,6 +152,8 @@ test "a number that's too fine or given twice is refused, and not rounded or cho
     `"tolerance_mm": 4`,
     each(`"tolerance_mm": 3.96`, `"tolerance_mm": 4, "tolerance_mm": 40`),
   ).contains("tolerance_mm")
+  expect refusal_with(`"mm": 512`, `"mm": 512, "mm": 521`)
+    .ends_with(`readings[1].mm": appears twice`)
   expect refusal_with("0.75", "0.7504").contains("pieces[1].length_m")
 }
 
