@@ -64,4 +64,10 @@ if [ -w /dev/full ]; then
   code=0
   "$PROGRAM" job.json > /dev/full 2> err || code=$?
   [ "$code" -eq 3 ]
+
+  # With --csv, the advice and its warnings are on standard error.
+  write_job 1 2 1 20
+  code=0
+  "$PROGRAM" --csv job.json > out 2> /dev/full || code=$?
+  [ "$code" -eq 3 ] || { echo "the advice was lost, but the exit code is $code"; exit 1; }
 fi
