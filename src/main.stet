@@ -4,6 +4,7 @@
 import cli
 import io
 import system
+import unix { Stderr }
 import ./advice
 import ./friction
 import ./job
@@ -49,6 +50,12 @@ fn run(source: [u8], as_csv: Bool) -> u8 {
   claim before io.with_stdout(_) { plan.recommend returned _ }
   claim before io.print_error(_) { plan.recommend returned _ }
   claim never uses Stdout except [io.with_stdout]
+
+  // There's no exit code for success if any output was lost, on either stream.
+  claim if succeeds { io.with_stdout returned _ and io.with_stdout never failed _ }
+  claim if succeeds {
+    every Stderr.write(_) returned outcome { outcome is :done }
+  }
 
   model = Model(job.read(source))
   chosen = plan.recommend(model)
