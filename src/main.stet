@@ -39,7 +39,7 @@ fn run(source: [u8], as_csv: Bool) -> u8 {
         and (result == 0) == (chosen.ready is not none)
         and (result != 0 or plan.is_safe(model, chosen.split, chosen.shown_cut().minutes))
         and if as_csv {
-          any io.print_error(text) returned _ { advice.announces(text.bytes, chosen) }
+          any Stderr.write(text) returned :done { advice.announces(text, chosen) }
         } else {
           io.printed() is some(text) and advice.announces(text, chosen)
         }
@@ -48,7 +48,7 @@ fn run(source: [u8], as_csv: Bool) -> u8 {
 
   // Nothing is printed until there's a plan, and so nothing for a job that's refused.
   claim before io.with_stdout(_) { plan.recommend returned _ }
-  claim before io.print_error(_) { plan.recommend returned _ }
+  claim before Stderr.write(_) { plan.recommend returned _ }
   claim never uses Stdout except [io.with_stdout]
 
   // There's no exit code for success if any output was lost, on either stream.
@@ -60,7 +60,10 @@ fn run(source: [u8], as_csv: Bool) -> u8 {
   model = Model(job.read(source))
   chosen = plan.recommend(model)
   summary = advice.summary(model, chosen)
-  if as_csv { io.print_error(summary) }
+  if as_csv and Stderr.write("{summary}\n") is :failed(reason) {
+    fail io.Error { path: "standard error", reason }
+  }
+
   output = if as_csv {
     report.spreadsheet(model, chosen)
   } else {
