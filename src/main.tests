@@ -39,6 +39,13 @@ test "if nothing works, no wait is given and the exit code is 1" with scenarios 
   })
 }
 
+test "if nothing works, the spreadsheet is said not to be a recommendation" with scenarios {
+  with_job(job_json([roll_json("navy", 2)]).replace("0.2", "0"), () => {
+    outcome = run_command("--csv job.json")
+    expect outcome.exit_code == 1 and outcome.stderr.contains("NOT a recommendation")
+  })
+}
+
 test "a missing file or operand is refused" with scenarios {
   with_job("", () => {
     expect run_command("x")
