@@ -11,14 +11,19 @@ import ./split { Split, Stack }
 const max_miss_mm = 1.0
 
 // The text begins by giving the plan's stacks and the shown cut's wait, or by saying that none
-// work.
+// work and that the figures aren't to be followed.
 pub spec fn announces(text: [u8], chosen: Plan) -> Bool {
   if chosen.ready is some(ready) {
     ready < chosen.cuts.size
       and instructions(chosen.split, chosen.cuts[ready].minutes).bytes.is_prefix_of(text)
   } else {
-    "No stack height brings every piece within tolerance".bytes.is_prefix_of(text)
+    chosen.cuts.last() is some(longest) and disclaimer(longest.minutes).bytes.is_prefix_of(text)
   }
+}
+
+spec fn disclaimer(minutes: Int) -> Text {
+  "No stack height brings every piece within tolerance after {duration(minutes)}.\n"
+    + "The figures are NOT a recommendation. They show the fewest stacks after that wait."
 }
 
 pub fn summary(model: Model, chosen: Plan) -> Text {
