@@ -52,7 +52,7 @@ The springs are linear, and the model leaves out width, buckling, humidity and w
 ## What's proved and what's tested
 **Proved**, whenever the program comes to an answer:
 - **The wait that's printed is safe.** In the simulation, every piece in every layer is within its tolerance after that wait, and after each longer one that's tried, up to `max_wait_hours`. That's true of no shorter wait that's tried. The advice begins with that wait, the number of stacks and the height of the tallest.
-- **No split that's tried works with fewer stacks.** Every height up to `max_stack_layers` is tried, with the rolls together and apart. If none of those splits has a safe wait, the advice begins "No stack height" and the exit code isn't 0. It says that in no other case.
+- **No split that's tried works with fewer stacks.** Every height up to `max_stack_layers` is tried, with the rolls together and apart. If none of those splits has a safe wait, the advice begins "No stack height", goes on to say that the figures aren't a recommendation, and the exit code isn't 0. It says that in no other case.
 - **Each ordered layer is in exactly one stack,** and no stack is higher than `max_stack_layers`. The forecast has each layer once, with one figure for each piece.
 - **Each figure is that of the layer's own roll and level.** The simulation is given the job's table length, tension, frictions and minutes per layer. Each layer is laid in order, with its own roll's weight and the fit to all of that roll's tests. The figure is the simulation's at that level, place and wait, rounded away from zero by up to 0.1 mm.
 - **A roll without a recovery test is refused,** and the refusal holds that roll's name. That's so whatever else is wrong with the job, if the file is JSON, every roll has a name, and no field of a roll is given twice. No advice or report is printed for a job that's refused.

@@ -29,10 +29,12 @@ spec fn disclaimer(minutes: Int) -> Text {
 pub fn summary(model: Model, chosen: Plan) -> Text {
   claim if succeeds { announces(result.bytes, chosen) }
 
+  minutes = chosen.shown_cut().minutes
   var text = if chosen.ready is not none {
-    instructions(chosen.split, chosen.shown_cut().minutes)
+    instructions(chosen.split, minutes)
   } else {
-    "No stack height brings every piece within tolerance after {model.job.max_wait_hours} h."
+    "No stack height brings every piece within tolerance after {duration(minutes)}.\n"
+      + "The figures are NOT a recommendation. They show the fewest stacks after that wait."
   }
 
   // The remarks have names in them, which could hold control characters.

@@ -19,18 +19,20 @@ test "the advice gives the stacks and the wait" {
 
 test "if nothing works, the roll and the piece at fault are named" {
   source = job_json([roll_json("gray", 2, stable_test), roll_json("navy", 1)])
-  [headline, reason] = advice_for(source.replace(`"rolls"`, `"table_friction": 1.0, "rolls"`))
-    else panic("one piece of one roll fails")
+  [headline, caution, reason] = advice_for(
+    source.replace(`"rolls"`, `"table_friction": 1.0, "rolls"`)
+  ) else panic("one piece of one roll fails")
 
   expect headline == "No stack height brings every piece within tolerance after 12 h."
+  expect caution.starts_with("The figures are NOT a recommendation.")
   expect reason.starts_with(`Even in a single layer of roll "navy", piece "back" is off by `)
   expect reason.contains("less friction")
 }
 
 test "a piece that the fabric creeps out from under is to be moved, at either end" {
   advice = advice_for(job_json([roll_json("navy", 1)]).replace("0.2", each("0.01", "3.29")))
-  expect advice.size == 2 and advice[1].contains(`piece "front"`)
-  expect advice[1].ends_with("so move the piece farther in.")
+  expect advice.size == 3 and advice[2].contains(`piece "front"`)
+  expect advice[2].ends_with("so move the piece farther in.")
 }
 
 test "a poor fit and a wait outside the readings are warned of" {
@@ -65,7 +67,7 @@ test "a reason gives the shrinkage of a single layer, however many were ordered"
   source = job_json([roll_json("navy", 3)]).replace(`"rolls"`, `"table_friction": 1.0, "rolls"`)
   model = Model(jobs.read(source))
   single = model.forecast(split.evenly([3], 1)).last() else panic("there's a wait")
-  expect advice_for(source)[1].contains("is off by {single.layers[0].shrinkage[1]} mm: ")
+  expect advice_for(source)[2].contains("is off by {single.layers[0].shrinkage[1]} mm: ")
 }
 
 test "a piece is only to be moved if it's nearer to an end than the fabric draws in" {

@@ -35,6 +35,7 @@ test "if nothing works, no wait is given and the exit code is 1" with scenarios 
   with_job(job_json([roll_json("navy", 2)]).replace("0.2", "0"), () => {
     outcome = run_command("job.json")
     expect outcome.exit_code == 1 and outcome.stdout.starts_with("No stack height")
+    expect outcome.stdout.contains("NOT a recommendation")
     expect not outcome.stdout.contains("Resting time")
   })
 }

@@ -12,22 +12,15 @@ const timeline_rows = 8
 
 pub fn text(model: Model, chosen: Plan) -> Text {
   cut = chosen.shown_cut()
-  caution = if chosen.ready is none {
-    "This is NOT a recommendation. It shows the fewest stacks after the longest wait.\n"
-  } else {
-    ""
-  }
-
-  caution
-    + [
-      by_stack(model, chosen),
-      "Shrinkage in mm if cut after {advice.duration(cut.minutes)}. "
-        + "A negative number is growth, and * is out of tolerance.\n",
-      by_piece(model, cut),
-      by_layer(model, chosen),
-      timeline(model, chosen),
-      assumptions(model),
-    ].join("\n")
+  [
+    by_stack(model, chosen),
+    "Shrinkage in mm if cut after {advice.duration(cut.minutes)}. "
+      + "A negative number is growth, and * is out of tolerance.\n",
+    by_piece(model, cut),
+    by_layer(model, chosen),
+    timeline(model, chosen),
+    assumptions(model),
+  ].join("\n")
 }
 
 // One row for each piece that is cut.

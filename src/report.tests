@@ -60,10 +60,9 @@ test "the report shows each piece in each layer" {
   expect text(model, chosen) == expected + "\n"
 }
 
-test "a plan that doesn't work says so, and marks the pieces that fail" {
+test "a plan that doesn't work marks the pieces that fail" {
   (model, chosen) = made_up(none, -4.1)
   report = text(model, chosen)
-  expect report.starts_with("This is NOT a recommendation.")
   expect report.contains("\n    2      3  gray    0.1   -4.1*\n")
   expect report.contains("\nback       3        4.0   -4.1*         3\n")
 }
