@@ -17,6 +17,17 @@ test "the advice gives the stacks and the wait" {
   ]
 }
 
+test "the advice lists the stacks, since others that are no higher can spoil pieces" {
+  model = Model(jobs.read(job_json([roll_json("navy", 1), roll_json("gray", 3, stable_test)])))
+  chosen = plan.recommend(model)
+  advice = summary(model, chosen).lines()
+  expect advice[0] == "Stack height: up to 3 layers, in 2 stacks"
+
+  other = model.forecast(split.evenly(each([3, 1], [2, 2]), 3))
+  expect not plan.holds_size(model.job, other[chosen.ready else panic("it has a wait")])
+  expect advice.has("Spread exactly these, in order: 1 stack of 1 layer, then 1 stack of 3 layers.")
+}
+
 test "if nothing works, the roll and the piece at fault are named" {
   source = job_json([roll_json("gray", 2, stable_test), roll_json("navy", 1)])
   [headline, caution, reason] = advice_for(
