@@ -166,6 +166,17 @@ data TimedRow is csv.Csv {
   shrinkage_mm: F64,
 }
 
+// The height of each stack that the advice says to spread.
+fn advised_heights(advice: Str) -> List<Int> {
+  (_, listed) = advice.cut_text("Spread exactly these, in order: ")
+  line = (listed else return []).lines()[0]
+  line.split_text(", then ").list().flat_map(part => {
+    [count, height] =
+      part.words().filter_map(word => word.to_int()) else panic("it has two numbers")
+    List.filled(count, height)
+  })
+}
+
 // Follows the advice that's printed for a job whose longest wait is an hour.
 fn expect_advice_holds(entered: Job) {
   outcome = run_command("--csv -", input: json.encode(entered))
@@ -201,6 +212,10 @@ fn expect_advice_holds(entered: Job) {
       and not outcome.stderr.contains("Resting time")
   } else {
     expect outcome.exit_code == 0 and wait == last_spoiled + 5
+
+    // The advice alone leads to the stacks that were just laid, and to no others.
+    expect advised_heights(outcome.stderr)
+      == rows.chunks_by(row => row.stack).map(stack => stack.size / entered.pieces.size)
     expect outcome.stderr.contains(
       "\nResting time: {if wait < 60 { "{wait} min" } else { "1 h" }} from "
     )
