@@ -7,7 +7,7 @@
 - **Friction, fabric weight and spreading speed** aren't among the spec's inputs, but the model needs them. Weight has to be given. The others have defaults that are guesses, and every report prints the values that it used.
 
 ## Rules that must always hold
-1. If I wait as long as I'm told, every piece in every layer is within tolerance in the model. It still is if I cut later, up to my longest wait.
+1. If I spread the stacks and wait as long as I'm told, every piece in every layer is within tolerance in the model. It still is if I cut later, up to my longest wait.
 2. When my order is split into stacks, every piece is counted exactly once, and no stack is higher than I allow.
 3. A roll without a recovery test is refused by name, and nothing is recommended.
 4. I'm not told to wait longer, or to cut more stacks, than the waits and splits that were tried call for.

@@ -10,6 +10,7 @@ The report begins like this, and goes on with tables by layer and by wait.
 
     Stack height: up to 10 layers, in 2 stacks
     Resting time: 15 h from when a stack's top layer is laid
+    Spread exactly these, in order: 1 stack of 10 layers, then 1 stack of 6 layers.
 
     stack  height  ends draw in  from the bottom
         1      10       79.8 mm  10 of navy jersey
@@ -22,6 +23,8 @@ The report begins like this, and goes on with tables by layer and by wait.
     back         16        5.0    5.0         10
     sleeve       16        5.0    1.6         10
     neckband     16        3.0    0.9          5
+
+The wait holds for the stacks that are listed. Other stacks can spoil pieces even if they're no higher.
 
 `--csv` prints a row for each cut piece, and puts the advice on standard error. A file name of `-` reads standard input. An order of 200 layers takes 10 to 15 seconds, and a stack of several hundred takes a minute or more.
 
@@ -57,13 +60,13 @@ The springs are linear, and the model leaves out width, buckling, humidity and w
 - **Each figure is that of the layer's own roll and level.** The simulation is given the job's table length, tension, frictions and minutes per layer. Each layer is laid in order, with its own roll's weight and the fit to all of that roll's tests. The figure is the simulation's at that level, place and wait, rounded away from zero by up to 0.1 mm.
 - **A roll without a recovery test is refused,** and the refusal holds that roll's name. That's so whatever else is wrong with the job, if the file is JSON, every roll has a name, and no field of a roll is given twice. No advice or report is printed for a job that's refused.
 
-**Where the proofs stop.** They take the fit and the simulation's steps as they are, so they show that those get the right inputs and that their answers are used rightly, but not that the physics is right. They cover the waits that are tried, and not the times between them. Of the output, they cover only the start of the advice. They don't show that a valid job is accepted, or that the program comes to an answer.
+**Where the proofs stop.** They take the fit and the simulation's steps as they are, so they show that those get the right inputs and that their answers are used rightly, but not that the physics is right. They cover the waits that are tried, and not the times between them. Of the output, they cover only the advice's first two lines. They don't show that a valid job is accepted, or that the program comes to an answer.
 
 **Only tested:**
 - The physics. The fit is tested against known fabrics and with several tests of one roll. Friction is tested against Coulomb's law at every joint of random stacks of mixed rolls. The simulation is tested against cases with exact answers, and against finer cells and steps.
 - That a cut between two of the later waits is within tolerance too, at the halfway points of eight jobs.
 - The spacing of the waits, that stacks are even, and which of two splits with as many stacks wins.
-- The report's tables and the CSV. For random jobs, the CSV's pieces and figures, the wait and the exit code are compared with stacks that the test lays itself.
+- The report's tables and the CSV. For random jobs, the CSV's pieces and figures, the advice's list of stacks, the wait and the exit code are compared with stacks that the test lays itself.
 - Reading the file, that a blank such as `[{}]` counts as no test, the other refusals, the reasons and warnings, the exit codes 1 to 3, and that a refusal prints the rolls' names.
 
 **Checked on every run:** that each step's forces converge. If they don't, the program stops and recommends nothing. No job is known to cause that, so its exit code, 4, isn't tested.

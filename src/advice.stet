@@ -44,7 +44,12 @@ pub fn summary(model: Model, chosen: Plan) -> Text {
 }
 
 fn remarks(model: Model, chosen: Plan) -> List<Text> {
-  var advice: List<Text> = if chosen.ready is none { reasons(model) } else { [] }
+  var advice: List<Text> = if chosen.ready is none {
+    reasons(model)
+  } else {
+    [stack_list(chosen.split)]
+  }
+
   for index, roll in model.job.rolls {
     miss = model.cloths[index].fabric.worst_miss_mm(roll.recovery_tests)
     advice.append(warnings(roll, miss, chosen))
@@ -80,6 +85,16 @@ fn instructions(split: Split, minutes: Int) -> Text {
   stacks = split.stacks.size.with_noun("stack", "stacks")
   "Stack height: up to {height}, in {stacks}\n"
     + "Resting time: {duration(minutes)} from when a stack's top layer is laid"
+}
+
+// The wait is only known to hold for these stacks. One that's no higher can be worse, as when it
+// puts a stiff roll on a stretchy one.
+fn stack_list(split: Split) -> Text {
+  runs = split.stacks.chunks_by(stack => stack.height()).map(run => {
+    "{run.size.with_noun("stack", "stacks")} of {run[0].height().with_noun("layer", "layers")}"
+  })
+
+  "Spread exactly these, in order: {runs.join(", then ")}."
 }
 
 // Single layers are the last split that's tried. So if none works, some roll fails by itself.

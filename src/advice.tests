@@ -14,6 +14,7 @@ test "the advice gives the stacks and the wait" {
   expect advice_for(job_json([roll_json("gray", 5, stable_test)])) == [
     "Stack height: up to 3 layers, in 2 stacks",
     "Resting time: 5 min from when a stack's top layer is laid",
+    "Spread exactly these, in order: 1 stack of 3 layers, then 1 stack of 2 layers.",
   ]
 }
 
@@ -101,9 +102,9 @@ test "a miss of over 1 mm is warned of, and a wait at the first or last reading 
 test "the warnings take in all of a roll's tests" {
   late = stable_test.replace(`"minutes": 1,`, `"minutes": 20,`).replace("501", "500.5")
   mistyped = stable_test.replace("500.4", "504")
-  expect advice_for(job_json([roll_json("a", 1, "{late}, {stable_test}")])).size == 2
+  expect advice_for(job_json([roll_json("a", 1, "{late}, {stable_test}")])).size == 3
 
-  [_, _, warning] = advice_for(job_json([
+  [_, _, _, warning] = advice_for(job_json([
     roll_json("a", 1, "{stable_test}, {stable_test}, {stable_test}, {mistyped}"),
   ])) else panic("there's one warning")
   expect warning.starts_with(`Warning: the model misses a measurement of roll "a" by 2.`)
