@@ -55,18 +55,19 @@ The springs are linear, and the model leaves out width, buckling, humidity and w
 ## What's proved and what's tested
 **Proved**, whenever the program comes to an answer:
 - **The wait that's printed is safe.** In the simulation, every piece in every layer is within its tolerance after that wait, and after each longer one that's tried, up to `max_wait_hours`. That's true of no shorter wait that's tried. The advice begins with that wait, the number of stacks and the height of the tallest.
-- **No split that's tried works with fewer stacks.** Every height up to `max_stack_layers` is tried, with the rolls together and apart. If none of those splits has a safe wait, the advice begins "No stack height", goes on to say that the figures aren't a recommendation, and the exit code isn't 0. It says that in no other case.
+- **No split that's tried works with fewer stacks.** Every height up to `max_stack_layers` is tried as the limit, once with the rolls together and once with no two in a stack. If none of those splits has a safe wait, the advice begins "No stack height", goes on to say that the figures aren't a recommendation, and the exit code isn't 0. It says that in no other case.
 - **Each ordered layer is in exactly one stack,** and no stack is higher than `max_stack_layers`. The forecast has each layer once, with one figure for each piece.
 - **Each figure is that of the layer's own roll and level.** The simulation is given the job's table length, tension, frictions and minutes per layer. Each layer is laid in order, with its own roll's weight and the fit to all of that roll's tests. The figure is the simulation's at that level, place and wait, rounded away from zero by up to 0.1 mm.
-- **A roll without a recovery test is refused,** and the refusal holds that roll's name. That's so whatever else is wrong with the job, if the file is JSON, every roll has a name, and no field of a roll is given twice. No advice or report is printed for a job that's refused.
+- **A roll without a recovery test is refused,** and the refusal holds that roll's name. That's so whatever else is wrong with the job, if the file is JSON, every roll has a name, and no field is given twice. No advice or report is printed for a job that's refused.
+- **Exit code 0 means that a safe wait was printed,** and that no output was lost, apart from what the argument parser answers by itself, such as `--help`.
 
-**Where the proofs stop.** They take the fit and the simulation's steps as they are, so they show that those get the right inputs and that their answers are used rightly, but not that the physics is right. They cover the waits that are tried, and not the times between them. Of the output, they cover only the advice's first two lines. They don't show that a valid job is accepted, or that the program comes to an answer.
+**Where the proofs stop.** They take the fit, the simulation's steps and the measuring of a piece on its layer as they are, so they show that those get the right inputs and that their answers are used rightly, but not that the physics is right. They cover the waits that are tried, and not the times between them. Of the output, they cover only the advice's first two lines. They don't show that a valid job is accepted, or that the program comes to an answer.
 
 **Only tested:**
 - The physics. The fit is tested against known fabrics and with several tests of one roll. Friction is tested against Coulomb's law at every joint of random stacks of mixed rolls. The simulation is tested against cases with exact answers, and against finer cells and steps.
 - That a cut between two of the later waits is within tolerance too, at the halfway points of eight jobs.
 - The spacing of the waits, that stacks are even, and which of two splits with as many stacks wins.
 - The report's tables and the CSV. For random jobs, the CSV's pieces and figures, the advice's list of stacks, the wait and the exit code are compared with stacks that the test lays itself.
-- Reading the file, that a blank such as `[{}]` counts as no test, the other refusals, the reasons and warnings, the exit codes 1 to 3, and that a refusal prints the rolls' names.
+- Reading the file, that a blank such as `[{}]` counts as no test, the other refusals, the reasons and warnings, which of the exit codes 1 to 3 a failure gets, and that a refusal prints the rolls' names.
 
 **Checked on every run:** that each step's forces converge. If they don't, the program stops and recommends nothing. No job is known to cause that, so its exit code, 4, isn't tested.

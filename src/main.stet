@@ -75,6 +75,15 @@ fn run(source: [u8], as_csv: Bool) -> u8 {
 }
 
 fn main() -> u8 {
+  // The exit code is the one that `run` gives. Without one, only a request for help ends with 0.
+  claim every run(_, _) returned code { result == code }
+  claim if result == 0 { run returned 0 or cli.report called }
+
+  // There's one run, on the input as it was read, and nothing else prints a report.
+  claim run.calls.size <= 1
+  claim before run(source, _) { last io.Reader.read_all returned input and input == source }
+  claim never uses Stdout except [run, cli.read, cli.report]
+
   options = cli.read<Options>("fabric-rest") catch e { return cli.report(e) }
   source = io.reader_or_stdin(options.job.path()).read_all() catch e {
     return report_error(refused, "{e}")

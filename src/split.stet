@@ -64,6 +64,9 @@ pub fn evenly(runs: [Size], max_height: Size) -> Split {
   claim result.fits(runs.sum(), max_height)
   claim result.stacks.size == runs.sum(run => run.ceil_div(max_height))
 
+  // No stack has layers of two runs.
+  claim every stack in result.stacks { is_in_one_run(stack, runs) }
+
   var split = Split {}
   for index, run in runs {
     invariant split.stacks.size == runs[..index].sum(earlier => earlier.ceil_div(max_height))
@@ -81,6 +84,12 @@ pub fn evenly(runs: [Size], max_height: Size) -> Split {
   }
 
   split
+}
+
+spec fn is_in_one_run(stack: Stack, runs: [Size]) -> Bool {
+  any index in 0..runs.size {
+    runs[..index].sum() <= stack.start and stack.end <= runs[..index + 1].sum()
+  }
 }
 
 fn Split.add_stack(edit self, height: Size) {

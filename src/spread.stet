@@ -35,7 +35,11 @@ pub type Spread { setup: Setup, layers: List<Layer> }
 type Layer { cloth: Cloth, relaxed_length: F64, cells: List<Cell> }
 type Cell { strain: F64, damper_strains: List<F64> }
 
-pub fn Spread.new(setup: Setup) -> Spread { Spread { setup, layers: [] } }
+pub fn Spread.new(setup: Setup) -> Spread {
+  claim identical(result.setup, setup) and result.layers.is_empty()
+
+  Spread { setup, layers: [] }
+}
 
 // The cloth of each layer, from the bottom up.
 pub spec fn Spread.cloths(self) -> [Cloth] { @layers.map(layer => layer.cloth) }
