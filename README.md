@@ -26,7 +26,7 @@ The report begins like this, and goes on with tables by layer and by wait.
 
 The wait holds for the stacks that are listed. Other stacks can spoil pieces even if they're no higher.
 
-`--csv` prints a row for each cut piece, and puts the advice on standard error. A file name of `-` reads standard input. An order of 200 layers takes 10 to 15 seconds, and a stack of several hundred takes a minute or more.
+`--csv` prints a row for each cut piece, and puts the advice on standard error. A file name of `-` reads standard input. An order of 200 layers takes 10 to 25 seconds, and a stack of several hundred takes a minute or more.
 
 The exit code is 0 with a recommendation, 1 if no height and wait work, 2 if the job is refused, 3 if output was lost, and 4 if the simulation failed.
 
@@ -65,7 +65,7 @@ The springs are linear, and the model leaves out width, buckling, humidity and w
 
 **Only tested:**
 - The physics. The fit is tested against known fabrics and with several tests of one roll. Friction is tested against Coulomb's law at every joint of random stacks of mixed rolls. The simulation is tested against cases with exact answers, and against finer cells and steps.
-- That a cut between two of the later waits is within tolerance too, at the halfway points of eight jobs.
+- Cuts between two of the later waits. They're within tolerance at the halfway points of eight jobs, but not always: one test has a job that's out by 0.05 mm a minute after its recommended wait.
 - The spacing of the waits, that stacks are even, and which of two splits with as many stacks wins.
 - The report's tables and the CSV. For random jobs, the CSV's pieces and figures, the advice's list of stacks, the wait and the exit code are compared with stacks that the test lays itself.
 - Reading the file, that a blank such as `[{}]` counts as no test, the other refusals, the reasons and warnings, which of the exit codes 1 to 3 a failure gets, and that a refusal prints the rolls' names.

@@ -272,3 +272,37 @@ test "a later cut is within tolerance between the waits that are tried too" {
     }
   }
 }
+
+// The worst case that a random search found. The bottom layer is squeezed more and more, until its
+// end creeps in from under the piece. The digits matter, since the peak is so narrow.
+const peaking_job = `
+  {"table_length_m": 8.1, "spreading_tension_n_per_m": 6.131045, "tolerance_mm": 9.5,
+    "max_stack_layers": 6, "max_wait_hours": 4, "minutes_per_layer": 2,
+    "table_friction": 0.351517, "layer_friction": 0.81983,
+    "pieces": [{"name": "front", "start_m": 0.32, "length_m": 0.93}], "rolls": [
+    {"name": "a", "weight_gsm": 201.9, "layers": 2, "recovery_tests": [
+      {"tension_n_per_m": 7.600407, "stretched_mm": 549, "relaxed_mm": 500, "readings": [
+        {"minutes": 1, "mm": 515.2}, {"minutes": 3, "mm": 510.3}, {"minutes": 10, "mm": 502.6},
+        {"minutes": 30, "mm": 500.1}, {"minutes": 120, "mm": 500}]}]},
+    {"name": "b", "weight_gsm": 357.13, "layers": 2, "recovery_tests": [
+      {"tension_n_per_m": 8.988498, "stretched_mm": 523, "relaxed_mm": 500, "readings": [
+        {"minutes": 1, "mm": 514.2}, {"minutes": 3, "mm": 512.3}, {"minutes": 10, "mm": 507.5},
+        {"minutes": 30, "mm": 501.8}, {"minutes": 120, "mm": 500}]}]},
+    {"name": "c", "weight_gsm": 147.655, "layers": 2, "recovery_tests": [
+      {"tension_n_per_m": 11.936573, "stretched_mm": 533, "relaxed_mm": 500, "readings": [
+        {"minutes": 1, "mm": 523.8}, {"minutes": 3, "mm": 520.9}, {"minutes": 10, "mm": 513.3},
+        {"minutes": 30, "mm": 503.6}, {"minutes": 120, "mm": 500}]}]}]}
+  `
+
+// See the open question about later cuts in NOTES.md.
+test "a piece that peaks between two waits is out by less than 0.1 mm" {
+  entered = job.read(peaking_job)
+  chosen = plan.recommend(Model(entered))
+  expect chosen.split.stacks.size == 1 and chosen.shown_cut().minutes == 25
+
+  var pile = laid_by_hand(entered, ["a", "a", "b", "b", "c", "c"])
+  for _ in 0..5 { pile.rest(5.0) }
+  pile.rest(1.0)
+  expect shrinkages_by_hand(entered, pile, 6).map(mm => mm.abs()).max() is some(worst)
+    and 9.5 < worst < 9.6
+}
