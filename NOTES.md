@@ -5,7 +5,7 @@
 - **Which height is best?** Here it's the split with the fewest stacks that comes within tolerance by the longest wait that the supervisor allows, even if lower stacks would be ready sooner.
 - **Is the fabric as long as the table?** Here every layer is spread from end to end and let go at both ends. For a shorter spread, enter its length as the table's.
 - **Friction, fabric weight and spreading speed** aren't among the spec's inputs, but the model needs them. Weight has to be given. The others have defaults that are guesses, and every report prints the values that it used.
-- **Should there be a safety margin?** There's none here: a piece that's exactly at its tolerance passes. But a piece can peak between two of the waits that are tried, so a later cut can be slightly out (by 0.05 mm in the one job that's known). And simulating with finer cells or steps put 2 of 884 random jobs out by more than 0.1 mm, the worst by 0.4 mm on a 32 m table. A margin of 0.5 mm would cover those cases, but would lengthen waits and lower stacks.
+- **Should there be a safety margin?** There's none here: a piece that's exactly at its tolerance passes. But a piece can peak between two of the waits that are tried, so a later cut can be slightly out (by 0.05 mm in the one job that's known). And simulating with finer cells or steps put 3 of 884 random jobs out by more than 0.1 mm, the worst by 0.4 mm on a 32 m table. A margin of 0.5 mm would cover those cases, but would lengthen waits and lower stacks.
 - **May a late cut rule out a stack?** Here a split has to be within tolerance at the longest wait, even if it is for hours before that. So raising `max_wait_hours` can give lower stacks, or none. The alternative is to recommend a window, with a latest time to cut.
 - **Should a poor fit be judged by the swatch's length?** Here the warning comes at a miss of 1 mm. On a 100 mm swatch that's 1%, or 7 mm on a 700 mm piece. The alternative is to warn when the miss, scaled to a piece, exceeds its tolerance.
 - **Is the CSV for Excel or for scripts?** Here it has no byte-order mark, which suits scripts. Excel needs one to show accented names correctly.
