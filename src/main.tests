@@ -294,7 +294,7 @@ const peaking_job = `
         {"minutes": 30, "mm": 503.6}, {"minutes": 120, "mm": 500}]}]}]}
   `
 
-// See the open question about later cuts in NOTES.md.
+// This is why rule 1 in NOTES.md promises only the waits that are tried.
 test "a piece that peaks between two waits is out by less than 0.1 mm" {
   entered = job.read(peaking_job)
   chosen = plan.recommend(Model(entered))
