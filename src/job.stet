@@ -3,6 +3,7 @@
 // The ranges are far wider than any cutting room needs. They keep the model's arithmetic finite.
 import json { Json }
 import unicode
+import ./room { Room }
 
 pub type Meters = Decimal(3)
 pub type Millimeters = Decimal(1)
@@ -46,6 +47,7 @@ pub data Job {
   layer_friction: Friction = 0.6,
   rolls: List<Roll>,
   pieces: List<Piece>,
+  room: Room? = none,
 }
 
 Job is Json

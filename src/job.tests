@@ -1,5 +1,5 @@
 import random
-import ./samples { jersey_test, job_json, roll_json }
+import ./samples { day_room, jersey_test, job_json, roll_json, with_room }
 
 fn refusal_of(source: Str) -> Text {
   _ = read(source) catch refusal { return refusal.message() }
@@ -124,7 +124,7 @@ test "an untested roll is named whatever else is wrong with the job" (seed: u32)
   var rng = random.new(seed), rolls: List<Text> = [roll_json("navy", 2), roll_json("gray", 1)]
   rolls.insert(rng.below(3), roll_json("red", 1, ""))
 
-  var entered = json.decode<json.Tree>(job_json(rolls))
+  var entered = json.decode<json.Tree>(with_room(job_json(rolls)))
   for _ in 0..rng.between(1, 4) { spoil(edit entered, edit rng) }
   expect refusal_of(entered.json()) == `no recovery test for roll "red"`
 }
@@ -161,4 +161,47 @@ test "the longest wait is two days unless it's given" {
   source = job_json([roll_json("navy", 1)])
   expect read(source).max_wait_hours == 12
   expect read(source.replace(`"max_wait_hours": 12,`, "")).max_wait_hours == 48
+}
+
+fn refusal_of_room(before: Str, after: Str) -> Text {
+  refusal_of(with_room(job_json([roll_json("navy", 1)]), day_room.replace(before, after)))
+}
+
+test "a room is optional, and so is its start" {
+  source = job_json([roll_json("navy", 1)])
+  expect read(source).room is none and read(with_room(source, "null")).room is none
+  expect read(with_room(source)).room is some(given)
+    and (given.tables, given.cut_minutes, given.opens.minute, given.closes.minute)
+      == (2, 30, 480, 1020)
+    and given.start is none
+}
+
+test "a room's numbers are whole, from 1 to 1000" {
+  (field, given) = each(("tables", 2), ("cut_minutes", 30))
+  entry = "\"{field}\": {given}"
+  expect refusal_of_room(entry, "\"{field}\": {each(1, 1000)}") == "accepted"
+  expect refusal_of_room(entry, "\"{field}\": {each("0", "1001", "1.5", `"2"`, "null")}")
+    .starts_with("\"room.{field}\": ")
+}
+
+test "a room's times are HH:MM, from 00:00 to 23:59" {
+  expect refusal_of_room(`"08:00", "closes": "17:00"`, `"00:00", "closes": "23:59"`) == "accepted"
+  time = each("24:00", "16:60", "9:00", "17:0", "1700", "17:00:00", "+9:00", " 9:00", "")
+  expect refusal_of_room("17:00", time) == `"room.closes": must be a time from 00:00 to 23:59`
+}
+
+test "a room opens before it closes, and work starts while it's open" {
+  expect refusal_of_room("17:00", each("08:00", "07:59")) == `"room": opens has to be before closes`
+
+  (start, is_good) = each(("07:59", false), ("08:00", true), ("16:59", true), ("17:00", false))
+  expect refusal_of_room(`"opens"`, "\"start\": \"{start}\", \"opens\"")
+    == if is_good {
+      "accepted"
+    } else {
+      `"room": start has to be at or after opens, and before closes`
+    }
+}
+
+test "a room with a field that's missing or unknown is refused" {
+  expect refusal_of_room(`"tables": 2,`, each("", `"tables": 2, "cutters": 2,`)).contains("room")
 }

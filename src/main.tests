@@ -5,7 +5,7 @@ import random
 import server/scenarios { CommandResult, run_command }
 import ./job { Job, Meters, Millimeters, Piece, Reading, RecoveryTest, Roll }
 import ./recovery
-import ./samples { job_json, roll_json, stable_test }
+import ./samples { job_json, roll_json, stable_test, with_room }
 import ./spread { Cloth, Setup, Spread }
 
 fn with_job(source: Str, scene: fn()) {
@@ -305,4 +305,15 @@ test "a piece that peaks between two waits is out by less than 0.1 mm" {
   pile.rest(1.0)
   expect shrinkages_by_hand(entered, pile, 6).map(mm => mm.abs()).max() is some(worst)
     and 9.5 < worst < 9.6
+}
+
+test "a good room changes nothing, and a bad one is refused" with scenarios {
+  source = job_json([roll_json("navy", 2)])
+  command = each("-", "--csv -")
+  with_job("", () => {
+    expect run_command(command, input: with_room(source)) == run_command(command, input: source)
+
+    outcome = run_command(command, input: with_room(source, "\{}"))
+    expect outcome.exit_code == 2 and outcome.stdout == "" and outcome.stderr.contains("room")
+  })
 }

@@ -25,4 +25,10 @@ const job_template = `
     {"name": "back", "start_m": 1.6, "length_m": 0.75}]}
   `
 
+pub const day_room = `{"tables": 2, "cut_minutes": 30, "opens": "08:00", "closes": "17:00"}`
+
+pub fn with_room(job: Str, room: Str = day_room) -> Text {
+  job.replace(`"rolls"`, "\"room\": {room}, \"rolls\"")
+}
+
 pub fn job_json(rolls: [Text]) -> Text { job_template.replace("ROLLS", rolls.join(", ")) }

@@ -1,0 +1,39 @@
+// The cutting room and its hours.
+import json { Json }
+
+pub const minutes_per_day = 1440
+
+type Count = Int where 1 <= it <= 1000
+type MinuteOfDay = Int where 0 <= it < minutes_per_day
+
+// A time of day, from 00:00 to 23:59.
+pub data ClockTime { minute: MinuteOfDay }
+
+pub ClockTime is Shown {
+  fn text(self) -> Text { "{(@minute / 60).zero_pad(2)}:{(@minute % 60).zero_pad(2)}" }
+}
+
+pub ClockTime is FromText {
+  misfit = "must be a time from 00:00 to 23:59"
+
+  fn read(text: Str) -> ClockTime? {
+    (hour_digits, some(minute_digits)) = text.cut(':') else return none
+    if hour_digits.size != 2 or minute_digits.size != 2 { return none }
+
+    (hour, minute) = (try hour_digits.parse_digits(10), try minute_digits.parse_digits(10))
+    if hour < 24 and minute < 60 { ClockTime { minute: Int(hour * 60 + minute) } } else { none }
+  }
+}
+
+pub data Room {
+  tables: Count,
+  cut_minutes: Count,
+  opens: ClockTime,
+  closes: ClockTime,
+  start: ClockTime? = none,
+}
+  where opens.minute < closes.minute, "opens has to be before closes",
+    opens.minute <= (start else opens).minute < closes.minute,
+    "start has to be at or after opens, and before closes"
+
+pub Room is Json
