@@ -37,3 +37,13 @@ pub data Room {
     "start has to be at or after opens, and before closes"
 
 pub Room is Json
+
+// The rest of this file counts minutes from the midnight at which day 1 begins.
+
+pub fn Room.first_minute(self) -> Int { (@start else @opens).minute }
+
+// Whether work that begins then lies within one day's opening hours.
+pub fn Room.is_open_for(self, start: Int, minutes: Int) -> Bool {
+  of_day = start % minutes_per_day
+  @opens.minute <= of_day and minutes <= @closes.minute - of_day
+}

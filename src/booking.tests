@@ -1,0 +1,63 @@
+import json
+import random
+import ./diary { booked_by_hand }
+import ./room { ClockTime }
+import ./samples { day_room }
+
+const sample_waits: List<Int> = [5, 30, 60, 900, 1440]
+
+// Gives each stack's table, and when its spreading and its cut begin.
+fn booked(room: Str, tasks: [(Int, Int)]) -> List<(Int, Int, Int)>? {
+  asked = tasks.map(((spread_minutes, need)) => Task { spread_minutes, need })
+  bookings = try book(json.decode<Room>(room), sample_waits, asked)
+  bookings.map(booking => (Int(booking.table), booking.spread_start, booking.cut_start))
+}
+
+test "a stack rests longer than it needs if the room is closed, and cuts may come out of order" {
+  expect booked(day_room, [(10, 900), (6, 5)]) == [(0, 480, 1930), (1, 490, 501)]
+}
+
+test "a stack waits for a table, which it gets at the minute when a cut ends" {
+  expect booked(day_room.replace("2", "1"), [(10, 5), (10, 5)]) == [(0, 480, 495), (0, 525, 540)]
+}
+
+test "a cut may end just as another begins, or as the room closes" {
+  expect booked(day_room, [(10, 60), (25, 5)]) == [(0, 480, 550), (1, 490, 520)]
+  expect booked(day_room.replace("17:00", "08:45"), [(10, 5)]) == [(0, 480, 495)]
+}
+
+test "spreading isn't carried over to the next day" {
+  late = day_room.replace(`"opens"`, `"start": "16:50", "opens"`)
+  expect booked(late, [(10, 5)]) == [(0, 1010, 1920)]
+  expect booked(late, [(11, 5)]) == [(0, 1920, 1936)]
+}
+
+test "there's no booking if the spreading, the cut or the rest can never fit" {
+  expect booked(day_room, [(10, 5), (541, 5)]) is none
+  expect booked(day_room.replace("30", "541"), [(10, 5)]) is none
+  expect booked(day_room.replace("17:00", "08:39"), [(10, 900)]) is none
+}
+
+fn any_room(edit rng: random.Rng) -> Room {
+  opens = if rng.below(4) == 0 { 0 } else { rng.between(0, 900) }
+  closes = if rng.below(4) == 0 { 1439 } else { opens + rng.between(1, 539) }
+  Room {
+    tables: rng.between(1, 4),
+    cut_minutes: rng.between(1, if rng.below(2) == 0 { 20 } else { 300 }),
+    opens: ClockTime { minute: opens },
+    closes: ClockTime { minute: closes },
+    start: ClockTime { minute: rng.between(opens, closes - 1) },
+  }
+}
+
+test "the bookings are those that trying every minute, table and rest gives" (seed: u32) {
+  set_time_limit(120s)
+  var rng = random.new(seed), tasks = List<Task>()
+  room = any_room(edit rng)
+  waits: List<Int> = [5, 10, 45, 240, 720, 1020, 1440, 2000][..rng.between(1, 8)]
+  for _ in 0..rng.between(1, 8) {
+    tasks.push(Task { spread_minutes: rng.between(1, 60), need: waits[rng.below(waits.size)] })
+  }
+
+  expect book(room, waits, tasks) == booked_by_hand(room, waits, tasks)
+}

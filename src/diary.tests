@@ -1,0 +1,45 @@
+// A slow model of the ticket's booking rules, which shares no code with booking.stet.
+import ./booking { Booking, Task }
+import ./room { Room }
+
+fn is_open(room: Room, start: Int, end: Int) -> Bool {
+  midnight = start / 1440 * 1440
+  midnight + room.opens.minute <= start and end <= midnight + room.closes.minute
+}
+
+fn overlap(one: (Int, Int), other: (Int, Int)) -> Bool { max(one.0, other.0) < min(one.1, other.1) }
+
+fn is_allowed(room: Room, booked: [Booking], next: Booking) -> Bool {
+  is_open(room, next.spread_start, next.spread_end)
+    and is_open(room, next.cut_start, next.cut_end)
+    and not booked.any(other => {
+      overlap((other.spread_start, other.spread_end), (next.spread_start, next.spread_end))
+        or overlap((other.cut_start, other.cut_end), (next.cut_start, next.cut_end))
+        or (other.table == next.table
+          and overlap((other.spread_start, other.cut_end), (next.spread_start, next.cut_end)))
+    })
+}
+
+// Tries every minute, table and rest, until three days after the last cut.
+fn first_allowed(room: Room, waits: [Int], booked: [Booking], task: Task) -> Booking? {
+  from = booked.last()?.spread_end else (room.start else room.opens).minute
+  for spread_start in from..(booked.map(other => other.cut_end).max() else 0) + 3 * 1440 {
+    spread_end = spread_start + task.spread_minutes
+    for table in 0..room.tables {
+      for wait in waits {
+        cut_start = spread_end + wait
+        cut_end = cut_start + room.cut_minutes
+        next = Booking { table, spread_start, spread_end, cut_start, cut_end }
+        if wait >= task.need and is_allowed(room, booked, next) { return next }
+      }
+    }
+  }
+
+  none
+}
+
+pub fn booked_by_hand(room: Room, waits: [Int], tasks: [Task]) -> List<Booking>? {
+  var booked = List<Booking>()
+  for task in tasks { booked.push(try first_allowed(room, waits, booked, task)) }
+  booked
+}
