@@ -16,7 +16,7 @@ type Length = Meters where 0.001 <= it <= 1000
 type Tension = F64 where 0.001 <= it <= 100_000.0
 type Friction = F64 where 0.001 <= it <= 10.0
 type Weight = F64 where 1.0 <= it <= 10_000.0
-type Minutes = F64 where 0.01 <= it <= 1_000_000.0
+pub type Minutes = F64 where 0.01 <= it <= 1_000_000.0
 pub type Hours = Int where 1 <= it <= 10_000
 type Gauge = F64 where 1.0 <= it <= 100_000.0
 

@@ -160,6 +160,11 @@ pub fn last_cut(model: Model, stack: Stack) -> Cut {
   model.forecast_stack(stack).last() else panic("there's at least one wait")
 }
 
+// The shortest wait from which this stack is within tolerance, if there is one.
+pub fn need_of(model: Model, stack: Stack) -> Int? {
+  model.waits[try first_lasting(model.job, model.forecast_stack(stack))]
+}
+
 // The first cut that holds its size, as all the later ones do. A piece can come within tolerance
 // and leave it again, such as when the end of its layer creeps in from under it.
 fn first_lasting(job: Job, cuts: [Cut]) -> Size? {

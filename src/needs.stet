@@ -1,0 +1,53 @@
+// Works out what each stack asks of the room: the time to spread it, and the rest that it needs.
+import parallel
+import ./booking { Task }
+import ./job { Minutes }
+import ./model { Model }
+import ./plan
+import ./split { Split, Stack }
+
+// A stack's need depends only on the rolls that its layers come from, so each kind is simulated
+// once. The need is none if no wait is safe.
+pub type Needs { by_rolls: Map<List<Size>, Int?> }
+
+// Simulates the stacks of these splits.
+pub fn Needs.new(model: Model, splits: [Split]) -> Needs {
+  var seen = Set<List<Size>>(), kinds = List<Stack>()
+  for split in splits {
+    for stack in split.stacks {
+      if seen.add(model.layer_rolls[stack.start..stack.end]) { kinds.push(stack) }
+    }
+  }
+
+  found = parallel.map(kinds, stack => plan.need_of(model, stack))
+  var by_rolls = Map<List<Size>, Int?>()
+  for index, stack in kinds {
+    by_rolls[model.layer_rolls[stack.start..stack.end]] = found[index]
+  }
+
+  Needs { by_rolls }
+}
+
+pub fn Needs.of(self, model: Model, stack: Stack) -> Int? {
+  @by_rolls.get(model.layer_rolls[stack.start..stack.end]) else panic("its kind was simulated")
+}
+
+// One task for each stack, or none if the split isn't safe.
+pub fn Needs.tasks(self, model: Model, split: Split) -> List<Task>? {
+  var tasks = List<Task>()
+  for stack in split.stacks {
+    spread_minutes = spreading_minutes(stack.height(), model.job.minutes_per_layer)
+    tasks.push(Task { spread_minutes, need: try @of(model, stack) })
+  }
+
+  tasks
+}
+
+// This multiplies the decimal digits, since with floats 50 layers at 1.1 min would round up to 56.
+fn spreading_minutes(layers: Size, minutes_per_layer: Minutes) -> Size {
+  written = "{minutes_per_layer}"
+  (whole, fraction) = written.cut('.')
+  places = fraction else ""
+  units = "{whole}{places}".to_int() else panic("a number in this range has no exponent")
+  Size(units.mul_div(layers, 10.pow(places.size), :ceiling) else panic("the ranges keep it small"))
+}

@@ -1,0 +1,37 @@
+import ./job as jobs
+import ./samples { job_json, roll_json, stable_test }
+import ./split { evenly }
+
+test "spreading is rounded up to a whole minute, but not by a float's error" {
+  expect spreading_minutes(10, 1.1) == 11 and spreading_minutes(50, 1.1) == 55
+  expect spreading_minutes(9, 1.1) == 10 and spreading_minutes(7, 2.0) == 14
+  expect spreading_minutes(1, 0.01) == 1 and spreading_minutes(10, 1.000000000000001) == 11
+  expect spreading_minutes(100_000, 1_000_000.0) == 100_000_000_000
+  expect spreading_minutes(100_000, 0.012345678901234567) == 1235
+}
+
+test "spreading takes what whole hundredths of a minute give" {
+  for hundredths in 1..=500 {
+    for layers in 1..=200 {
+      expect spreading_minutes(layers, F64(hundredths) / 100.0) == (layers * hundredths + 99) / 100
+    }
+  }
+}
+
+test "any speed that's accepted gives a time" (layers: jobs.LayerCount, per_layer: Minutes) {
+  expect -0.001 < F64(spreading_minutes(layers, per_layer)) - F64(layers) * per_layer < 1.001
+}
+
+test "each stack has its own need, and a split with a stack that has none isn't safe" {
+  source = job_json([roll_json("navy", 1), roll_json("gray", 3, stable_test)])
+  model = Model(jobs.read(source.replace(`"rolls"`, `"minutes_per_layer": 1.5, "rolls"`)))
+  (apart, together) = (evenly([1, 3], 3), evenly([4], 2))
+  needs = Needs(model, [apart, together])
+
+  navy_alone = plan.recommend(Model(jobs.read(job_json([roll_json("navy", 1)]))))
+  expect needs.tasks(model, apart) == [
+    Task { spread_minutes: 2, need: navy_alone.shown_cut().minutes },
+    Task { spread_minutes: 5, need: 5 },
+  ]
+  expect needs.tasks(model, together) is none
+}
