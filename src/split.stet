@@ -20,6 +20,8 @@ pub spec fn layers_before(stacks: [Stack], index: Int) -> Int {
   if 0 < index <= stacks.size { stacks[index - 1].end } else { 0 }
 }
 
+pub fn Split.new() -> Split { Split {} }
+
 pub fn Split.tallest(self) -> Int {
   claim every stack in @stacks { stack.end - stack.start <= result }
   claim @stacks.is_empty() or any stack in @stacks { stack.end - stack.start == result }
@@ -90,6 +92,11 @@ spec fn is_in_one_run(stack: Stack, runs: [Size]) -> Bool {
   any index in 0..runs.size {
     runs[..index].sum() <= stack.start and stack.end <= runs[..index + 1].sum()
   }
+}
+
+// Adds the stacks of another split, for the layers that come next in the order.
+pub fn Split.append(edit self, next: Split) {
+  for stack in next.stacks { @add_stack(stack.height()) }
 }
 
 fn Split.add_stack(edit self, height: Size) {

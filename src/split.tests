@@ -12,6 +12,12 @@ test "rolls are tried both together and apart, down to single layers" {
     == [[4], [3, 1], [2, 2], [2, 1, 1], [1, 1, 1, 1]]
 }
 
+test "an appended split's stacks follow those that are there" {
+  var split = evenly([5], 3)
+  split.append(evenly([3], 1))
+  expect split.heights() == [3, 2, 1, 1, 1] and split.layer_count == 8
+}
+
 type Few = Int where 1 <= it <= 20
 
 test "every split has each layer once, in order" (rolls: [Few; 3], max_height: Few) {

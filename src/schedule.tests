@@ -1,0 +1,145 @@
+import random
+import ./diary { booked_by_hand }
+import ./job as jobs { Job, Millimeters }
+import ./room { ClockTime }
+import ./samples { job_json, roll_json, stable_test, with_room }
+
+fn outcome_of(job: Job) -> Outcome { choose(Model(job), job.room else panic("it has a room")) }
+fn Schedule.heights(self) -> List<Int> { @split.stacks.map(stack => stack.height()) }
+
+// Made-up stacks, whose last cut ends at `finish`.
+fn ending_at(finish: Int, heights: [Size]) -> Schedule {
+  last = Booking { table: 0, spread_start: 0, spread_end: 1, cut_start: 6, cut_end: finish }
+  Schedule { split: splits.evenly(heights, 9), tasks: [], bookings: [last] }
+}
+
+test "the sooner finish wins, then fewer stacks, and then the higher stack where they differ" {
+  (better, worse) = each(
+    (ending_at(10, [2, 2, 2]), ending_at(11, [6])),
+    (ending_at(10, [3, 3]), ending_at(10, [4, 1, 1])),
+    (ending_at(10, [2, 3, 1]), ending_at(10, [2, 2, 2])),
+  )
+
+  expect better.is_better_than(worse) and not worse.is_better_than(better)
+}
+
+test "a job with no safe split is told apart from one that the hours don't fit" {
+  source = with_room(job_json([roll_json("navy", 2)]))
+  expect outcome_of(jobs.read(source.replace("0.2", "0"))) is :none_safe
+  expect outcome_of(jobs.read(source.replace("17:00", "08:40"))) is :none_fits
+}
+
+test "each roll can have a height of its own" {
+  source = job_json([roll_json("navy", 2), roll_json("gray", 3, stable_test)])
+  expect outcome_of(jobs.read(with_room(source))) is :booked(chosen)
+    and chosen.heights() == [1, 1, 3]
+}
+
+// The rest of this file is a slow model of the ticket. A split is just its stacks' heights.
+
+fn even_heights(layers: Int, limit: Int) -> List<Int> {
+  count = (layers + limit - 1) / limit
+  List.filled_by(count, at => layers / count + if at < layers % count { 1 } else { 0 })
+}
+
+fn plain_need(model: Model, stack: Stack) -> Int? {
+  var need: Int? = none
+  for cut in model.forecast_stack(stack) {
+    limit = model.job.tolerance_mm
+    is_good = cut.layers.all(layer => layer.shrinkage.all(mm => mm.abs() <= limit))
+    need = if is_good { need else cut.minutes } else { none }
+  }
+
+  need
+}
+
+// The needs of stacks of these heights, from the order's layer `first` on.
+fn plain_needs(all: Map<(Int, Int), Int?>, first: Int, heights: [Int]) -> List<Int>? {
+  var found = List<Int>(), start = first
+  for height in heights {
+    found.push(try (all.get((start, height)) else panic("every stack was simulated")))
+    start += height
+  }
+
+  found
+}
+
+fn plain_splits(model: Model, all: Map<(Int, Int), Int?>) -> List<List<Int>> {
+  limits = List.filled_by(model.job.max_stack_layers, at => at + 1)
+  var found = List<List<Int>>()
+  for limit in limits {
+    found.push(even_heights(model.layer_rolls.size, limit))
+    found.push(model.job.rolls.flat_map(roll => even_heights(roll.layers, limit)))
+  }
+
+  for wait in model.waits {
+    var heights = List<Int>(), first = 0
+    for roll in model.job.rolls {
+      ready = limits.map(limit => even_heights(roll.layers, limit)).filter(alone => {
+        plain_needs(all, first, alone) is some(waits) and waits.all(need => need <= wait)
+      })
+
+      if ready.min_by(alone => alone.size) is some(fewest) { heights.extend(fewest) }
+      first += roll.layers
+    }
+
+    if heights.sum() == first { found.push_unique(heights) }
+  }
+
+  found
+}
+
+// Each job takes a whole number of half minutes for a layer.
+fn plain_outcome(model: Model, room: Room) -> Outcome {
+  var all = Map<(Int, Int), Int?>()
+  for start in 0..model.layer_rolls.size {
+    for end in start + 1..=min(start + model.job.max_stack_layers, model.layer_rolls.size) {
+      all[(start, end - start)] = plain_need(model, Stack { start, end })
+    }
+  }
+
+  halves = (2.0 * model.job.minutes_per_layer).to_int() else panic("it's whole")
+  var is_any_safe = false, booked = List<Schedule>()
+  for heights in plain_splits(model, all) {
+    rests = plain_needs(all, 0, heights) else continue
+    is_any_safe = true
+    tasks = List.filled_by(heights.size, at => {
+      Task { spread_minutes: (heights[at] * halves + 1) / 2, need: rests[at] }
+    })
+
+    bookings = booked_by_hand(room, model.waits, tasks) else continue
+    split = splits.evenly(heights.map(height => Size(height)), model.job.max_stack_layers)
+    booked.push(Schedule { split, tasks, bookings })
+  }
+
+  best = booked.min_by(one => {
+    finish = one.bookings.map(each => each.cut_end).max() else 0
+    (finish, one.bookings.size, one.heights().map(height => -height))
+  }) else return if is_any_safe { :none_fits } else { :none_safe }
+
+  :booked(best)
+}
+
+test "the schedule is the one that a plain reading of the rules gives" {
+  set_time_limit(120s)
+  var rng = random.new(u32(each(0..40)))
+  navy = roll_json("navy", rng.between(1, 3))
+  gray = roll_json("gray", rng.between(1, 4), stable_test)
+
+  var job = jobs.read(job_json(if rng.below(2) == 0 { [navy, gray] } else { [gray, navy] }))
+  job.max_wait_hours = rng.between(2, 5)
+  job.tolerance_mm = Millimeters.units(rng.between(25, 100))
+  job.minutes_per_layer = F64(rng.between(1, 9)) / 2.0
+
+  closes = rng.between(500, 1100)
+  room = Room {
+    tables: rng.between(1, 4),
+    cut_minutes: rng.between(1, 60),
+    opens: ClockTime { minute: 480 },
+    closes: ClockTime { minute: closes },
+    start: ClockTime { minute: rng.between(480, closes - 1) },
+  }
+
+  model = Model(job)
+  expect choose(model, room) == plain_outcome(model, room)
+}
