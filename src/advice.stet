@@ -52,7 +52,7 @@ fn remarks(model: Model, chosen: Plan) -> List<Text> {
 
   for index, roll in model.job.rolls {
     miss = model.cloths[index].fabric.worst_miss_mm(roll.recovery_tests)
-    advice.append(warnings(roll, miss, chosen))
+    advice.append(warnings(roll, miss, [chosen.shown_cut().minutes]))
   }
 
   advice
@@ -124,7 +124,14 @@ fn remedy(model: Model, piece: Piece, draw_in: Millimeters) -> Text {
   }
 }
 
-fn warnings(roll: Roll, miss_mm: F64, chosen: Plan) -> List<Text> {
+// The stack's rolls, from the bottom up.
+pub fn contents(model: Model, stack: Stack) -> Text {
+  runs = model.layer_rolls[stack.start..stack.end].chunks_by(roll => roll)
+  runs.map(run => "{run.size} of {model.job.rolls[run[0]].name}").join(", ")
+}
+
+// `waits` are those after which the roll's layers are cut.
+pub fn warnings(roll: Roll, miss_mm: F64, waits: [Int]) -> List<Text> {
   var found = List<Text>()
   name = json.quote(roll.name)
   if miss_mm > max_miss_mm {
@@ -134,8 +141,8 @@ fn warnings(roll: Roll, miss_mm: F64, chosen: Plan) -> List<Text> {
   }
 
   (first, last) = recovery.reading_span(roll.recovery_tests)
-  wait = chosen.shown_cut().minutes
-  if not (first <= F64(wait) <= last) {
+  for wait in waits {
+    if first <= F64(wait) <= last { continue }
     found.push(
       "Warning: the readings of roll {name} cover {first} to {last} min, so its state after {duration(wait)} is a guess."
     )

@@ -92,11 +92,9 @@ test "a piece is only to be moved if it's nearer to an end than the fabric draws
 test "a miss of over 1 mm is warned of, and a wait at the first or last reading isn't" {
   model = Model(jobs.read(job_json([roll_json("navy", 1)])))
   roll = model.job.rolls[0]
-  var chosen = plan.recommend(model)
   (minutes, is_covered) = each((1, true), (1440, true), (1441, false))
-  for edit cut in chosen.cuts { cut.minutes = minutes }
-  expect warnings(roll, 1.0, chosen).size == if is_covered { 0 } else { 1 }
-  expect warnings(roll, 1.01, chosen).size == if is_covered { 1 } else { 2 }
+  expect warnings(roll, 1.0, [minutes]).size == if is_covered { 0 } else { 1 }
+  expect warnings(roll, 1.01, [minutes]).size == if is_covered { 1 } else { 2 }
 }
 
 test "the warnings take in all of a roll's tests" {

@@ -57,9 +57,7 @@ fn by_stack(model: Model, chosen: Plan) -> Text {
   for index, stack in chosen.split.stacks {
     layers = chosen.shown_cut().layers[stack.start..stack.end]
     draw_in = layers.map(layer => layer.draw_in).max() else panic("a stack has a layer")
-    var counts = Map<Text, Int>()
-    for layer in layers { counts.increment(roll_of(model, layer).name) }
-    contents = counts.map((roll, count) => "{count} of {roll}").join(", ")
+    contents = advice.contents(model, stack)
     rows.push(["{index + 1}", "{stack.height()}", "{draw_in} mm", contents])
   }
 
