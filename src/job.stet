@@ -75,6 +75,7 @@ pub type Refusal =
   | repeated_roll(Text)
   | repeated_piece(Text)
   | off_table(piece: Text)
+  | no_room
 
 pub fn Refusal.message(self) -> Text {
   match self {
@@ -92,6 +93,7 @@ pub fn Refusal.message(self) -> Text {
     :repeated_roll(name) => "two rolls are named {json.quote(name)}"
     :repeated_piece(name) => "two pieces are named {json.quote(name)}"
     :off_table(piece) => "piece {json.quote(piece)} runs past the end of the table"
+    :no_room => "--schedule needs the job to have a room"
   }
 }
 

@@ -1,4 +1,4 @@
-// fabric-rest [--csv] JOB
+// fabric-rest [--csv] [--schedule] JOB
 //
 // Reads a job, and says how high to stack its fabric and how long to rest it before cutting.
 import cli
@@ -11,11 +11,14 @@ import ./job
 import ./model { Model }
 import ./plan
 import ./report
+import ./schedule
+import ./timetable
 
 // Predicts how long knit fabric has to rest on the table before cut pieces will hold their size.
 data Options {
   job: cli.FileOrDash,  // the job, in JSON, or - for standard input
   csv: Bool,            // print a row for each cut piece, and put the advice on standard error
+  schedule: Bool,       // book each stack on the room's tables, with a rest of its own
 }
 
 Options is cli.Cli { job as "JOB" }
@@ -30,7 +33,30 @@ fn report_error(exit_code: u8, message: Str) -> u8 {
   io.report(exit_code, "fabric-rest: {system.unquoted_line(message)}")
 }
 
-fn run(source: [u8], as_csv: Bool) -> u8 {
+fn write_advice(text: Str) {
+  if Stderr.write(text) is :failed(reason) { fail io.Error { path: "standard error", reason } }
+}
+
+// Prints a schedule or says that none fits, and returns the exit code. If no split is safe, it
+// prints nothing and returns none.
+fn print_schedule(model: Model, as_csv: Bool) -> u8? {
+  room = model.job.room else fail job.Refusal.no_room
+  (summary, rows, exit_code) = match schedule.choose(model, room) {
+    :booked(chosen) => (
+      timetable.text(model, chosen),
+      if as_csv { report.scheduled_spreadsheet(model, chosen) } else { "" },
+      u8(0),
+    )
+    :none_fits => (Text(timetable.none_fits), "", nothing_works)
+    :none_safe => return none
+  }
+
+  if as_csv { write_advice(summary) }
+  io.with_stdout(printer => printer(if as_csv { rows } else { summary }))
+  exit_code
+}
+
+fn run(source: [u8], as_csv: Bool, as_schedule: Bool) -> u8 {
   // What's printed first is the plan that was made for this job, and the exit code is 0 just when
   // that has a wait, which is then safe.
   claim if succeeds {
@@ -58,11 +84,11 @@ fn run(source: [u8], as_csv: Bool) -> u8 {
   }
 
   model = Model(job.read(source))
+  if as_schedule and print_schedule(model, as_csv) is some(exit_code) { return exit_code }
+
   chosen = plan.recommend(model)
   summary = advice.summary(model, chosen)
-  if as_csv and Stderr.write("{summary}\n") is :failed(reason) {
-    fail io.Error { path: "standard error", reason }
-  }
+  if as_csv { write_advice("{summary}\n") }
 
   output = if as_csv {
     report.spreadsheet(model, chosen)
@@ -76,12 +102,12 @@ fn run(source: [u8], as_csv: Bool) -> u8 {
 
 fn main() -> u8 {
   // The exit code is the one that `run` gives. Without one, only a request for help ends with 0.
-  claim every run(_, _) returned code { result == code }
+  claim every run(_, _, _) returned code { result == code }
   claim if result == 0 { run returned 0 or cli.report called }
 
   // There's one run, on the input as it was read, and nothing else prints a report.
   claim run.calls.size <= 1
-  claim before run(source, _) { last io.Reader.read_all returned input and input == source }
+  claim before run(source, _, _) { last io.Reader.read_all returned input and input == source }
   claim never uses Stdout except [run, cli.read, cli.report]
 
   options = cli.read<Options>("fabric-rest") catch e { return cli.report(e) }
@@ -89,7 +115,7 @@ fn main() -> u8 {
     return report_error(refused, "{e}")
   }
 
-  run(source, options.csv) catch e {
+  run(source, options.csv, options.schedule) catch e {
     match e {
       job.Refusal(refusal) => report_error(refused, refusal.message())
       io.Error(reason) => report_error(output_lost, "the output is incomplete: {reason.text()}")

@@ -5,6 +5,7 @@ import random
 import server/scenarios { CommandResult, run_command }
 import ./job { Job, Meters, Millimeters, Piece, Reading, RecoveryTest, Roll }
 import ./recovery
+import ./room { ClockTime, Room }
 import ./samples { job_json, roll_json, stable_test, with_room }
 import ./spread { Cloth, Setup, Spread }
 
@@ -315,5 +316,164 @@ test "a good room changes nothing, and a bad one is refused" with scenarios {
 
     outcome = run_command(command, input: with_room(source, "\{}"))
     expect outcome.exit_code == 2 and outcome.stdout == "" and outcome.stderr.contains("room")
+  })
+}
+
+// The rest of this file is about --schedule. The owner's cases come first.
+
+fn knit(name: Str, layers: Int, weight_gsm: F64, stretched_mm: F64, mm: [F64; 5]) -> Roll {
+  minutes = [1.0, 10.0, 60.0, 240.0, 1440.0]
+  readings = List.filled_by(5, at => Reading { minutes: minutes[at], mm: mm[at] })
+  swatch = RecoveryTest { tension_n_per_m: 20.0, stretched_mm, relaxed_mm: 500.0, readings }
+  Roll { name, weight_gsm, layers, recovery_tests: [swatch] }
+}
+
+fn jersey(layers: Int) -> Roll {
+  knit("navy jersey", layers, 160.0, 526.0, [515.0, 512.0, 507.5, 503.5, 500.5])
+}
+
+fn interlock(color: Str, layers: Int) -> Roll {
+  knit("{color} interlock", layers, 220.0, 512.0, [506.0, 504.5, 502.5, 501.0, 500.0])
+}
+
+fn lot_1(layers: Int) -> Roll {
+  knit("lot 1", layers, 160.0, 518.2, [510.5, 508.4, 505.25, 502.45, 500.35])
+}
+
+fn t_shirts(rolls: [Roll], tables: Int, start: Str? = none) -> Job {
+  Job {
+    table_length_m: 6,
+    spreading_tension_n_per_m: 10.0,
+    tolerance_mm: 5,
+    max_stack_layers: 24,
+    rolls,
+    pieces: [
+      Piece { name: "front", start_m: 0.15, length_m: 0.72 },
+      Piece { name: "back", start_m: 2.6, length_m: 0.75 },
+      Piece { name: "sleeve", start_m: 3.4, length_m: 0.25 },
+      Piece { name: "neckband", start_m: 5.3, length_m: 0.45, tolerance_mm: 3 },
+    ],
+    room: Room {
+      tables,
+      cut_minutes: 30,
+      opens: clock("08:00"),
+      closes: clock("17:00"),
+      start: start.map(time => clock(time)),
+    },
+  }
+}
+
+fn clock(time: Str) -> ClockTime { json.decode<ClockTime>("\"{time}\"") }
+
+fn expect_schedule(source: Str, lines: [Str]) {
+  with_job(source, () => {
+    expect run_command("--schedule job.json")
+      == CommandResult { exit_code: 0, stdout: lines.join("\n") + "\n" }
+  })
+}
+
+test "the worst roll doesn't hold up the rest" with scenarios {
+  set_time_limit(120s)
+  expect_schedule(json.encode(t_shirts([jersey(10), interlock("gray", 6)], 2)), [
+    "Schedule: 2 stacks, all cut by day 2 08:40",
+    "Stack 1, table 1: 10 of navy jersey. Spread day 1 08:00 to 08:10, rest 24 h (needs 15 h), cut day 2 08:10 to 08:40.",
+    "Stack 2, table 2: 6 of gray interlock. Spread day 1 08:10 to 08:16, rest 25 min (needs 25 min), cut day 1 08:41 to 09:11.",
+  ])
+}
+
+test "rolls share a stack, and one table is used twice" with scenarios {
+  set_time_limit(120s)
+  var entered = t_shirts([interlock("gray", 6), interlock("white", 13)], 1, "15:00")
+  entered.spreading_tension_n_per_m = 8.0
+  (entered.max_stack_layers, entered.minutes_per_layer) = (10, 1.1)
+  expect_schedule(json.encode(entered), [
+    "Schedule: 2 stacks, all cut by day 1 16:31",
+    "Stack 1, table 1: 6 of gray interlock, 4 of white interlock. Spread day 1 15:00 to 15:11, rest 5 min (needs 5 min), cut day 1 15:16 to 15:46.",
+    "Stack 2, table 1: 9 of white interlock. Spread day 1 15:46 to 15:56, rest 5 min (needs 5 min), cut day 1 16:01 to 16:31.",
+  ])
+}
+
+test "each roll gets its own height, and a rest past its readings is warned of" with scenarios {
+  set_time_limit(120s)
+  lot_6 = knit("lot 6", 8, 160.0, 531.2, [518.0, 514.4, 509.0, 504.2, 500.6])
+  source = json.encode(t_shirts([lot_1(8), lot_6], 3))
+  expect_schedule(source.replace(`"cut_minutes":30`, `"cut_minutes":45`), [
+    "Schedule: 3 stacks, all cut by day 3 09:42",
+    "Stack 1, table 1: 8 of lot 1. Spread day 1 08:00 to 08:08, rest 2 h 45 min (needs 2 h 45 min), cut day 1 10:53 to 11:38.",
+    "Stack 2, table 2: 4 of lot 6. Spread day 1 08:08 to 08:12, rest 48 h (needs 37 h), cut day 3 08:12 to 08:57.",
+    "Stack 3, table 3: 4 of lot 6. Spread day 1 08:53 to 08:57, rest 48 h (needs 37 h), cut day 3 08:57 to 09:42.",
+    `Warning: the readings of roll "lot 6" cover 1 to 1440 min, so its state after 48 h is a guess.`,
+  ])
+}
+
+test "more stacks win if they're cut sooner" with scenarios {
+  expect_schedule(json.encode(t_shirts([jersey(3)], 3, "08:00")), [
+    "Schedule: 3 stacks, all cut by day 1 13:33",
+    "Stack 1, table 1: 1 of navy jersey. Spread day 1 08:00 to 08:01, rest 3 h 45 min (needs 3 h 45 min), cut day 1 11:46 to 12:16.",
+    "Stack 2, table 2: 1 of navy jersey. Spread day 1 08:01 to 08:02, rest 4 h 30 min (needs 3 h 45 min), cut day 1 12:32 to 13:02.",
+    "Stack 3, table 3: 1 of navy jersey. Spread day 1 08:02 to 08:03, rest 5 h (needs 3 h 45 min), cut day 1 13:03 to 13:33.",
+  ])
+}
+
+test "spreading waits for the morning if no rest reaches it" with scenarios {
+  var entered = t_shirts([lot_1(6)], 2, "15:00")
+  (entered.max_stack_layers, entered.max_wait_hours) = (3, 8)
+  expect_schedule(json.encode(entered), [
+    "Schedule: 2 stacks, all cut by day 2 11:36",
+    "Stack 1, table 1: 3 of lot 1. Spread day 2 08:00 to 08:03, rest 2 h 30 min (needs 2 h 30 min), cut day 2 10:33 to 11:03.",
+    "Stack 2, table 2: 3 of lot 1. Spread day 2 08:03 to 08:06, rest 3 h (needs 2 h 30 min), cut day 2 11:06 to 11:36.",
+  ])
+}
+
+test "if no schedule fits the hours, that's all that's printed" with scenarios {
+  var entered = t_shirts([jersey(2)], 2)
+  entered.max_wait_hours = 12
+  with_job(json.encode(entered).replace("17:00", "10:00"), () => {
+    message = "No schedule fits the room's hours.\n"
+    expect run_command("--schedule job.json") == CommandResult { exit_code: 1, stdout: message }
+    expect run_command("--schedule --csv job.json")
+      == CommandResult { exit_code: 1, stderr: message }
+  })
+}
+
+test "each row of a schedule's spreadsheet has its own stack's rest" with scenarios {
+  var entered = t_shirts([jersey(2), interlock("gray", 2)], 2, "16:00")
+  (entered.max_stack_layers, entered.pieces) = (2, copy entered.pieces[1..3])
+  with_job(json.encode(entered), () => {
+    outcome = run_command("--schedule --csv job.json")
+    expect outcome.exit_code == 0
+      and outcome.stdout.lines() == [
+        "stack,layer,roll,piece,wait_minutes,shrinkage_mm,tolerance_mm,in_tolerance",
+        "1,1,navy jersey,back,960,1.9,5.0,yes",
+        "1,1,navy jersey,sleeve,960,0.6,5.0,yes",
+        "1,2,navy jersey,back,960,4.6,5.0,yes",
+        "1,2,navy jersey,sleeve,960,1.4,5.0,yes",
+        "2,3,gray interlock,back,20,3.0,5.0,yes",
+        "2,3,gray interlock,sleeve,20,1.0,5.0,yes",
+        "2,4,gray interlock,back,20,5.0,5.0,yes",
+        "2,4,gray interlock,sleeve,20,1.6,5.0,yes",
+      ]
+    expect outcome.stderr.starts_with("Schedule: 2 stacks, all cut by day 2 08:32\n")
+      and outcome.stderr == run_command("--schedule job.json").stdout
+  })
+}
+
+test "a schedule needs a room, but an untested roll is named first" with scenarios {
+  (swatch, message) = each(
+    (stable_test, "--schedule needs the job to have a room"),
+    ("", `no recovery test for roll "gray"`),
+  )
+
+  with_job(job_json([roll_json("gray", 2, swatch)]), () => {
+    expect run_command(each("--schedule job.json", "--schedule --csv job.json"))
+      == CommandResult { exit_code: 2, stderr: "fabric-rest: {message}\n" }
+  })
+}
+
+test "if no split is safe, the answer is the one without --schedule" with scenarios {
+  with_job(with_room(job_json([roll_json("navy", 2)]).replace("0.2", "0")), () => {
+    command = each("job.json", "--csv job.json")
+    expect run_command("--schedule {command}") == run_command(command)
+    expect run_command(command).exit_code == 1
   })
 }

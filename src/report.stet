@@ -6,6 +6,7 @@ import ./advice
 import ./job { Millimeters, Roll }
 import ./model { Cut, CutLayer, Model }
 import ./plan { Plan }
+import ./schedule { Schedule }
 
 // The timeline has at most this many rows before its last.
 const timeline_rows = 8
@@ -25,15 +26,27 @@ pub fn text(model: Model, chosen: Plan) -> Text {
 
 // One row for each piece that is cut.
 pub fn spreadsheet(model: Model, chosen: Plan) -> Text {
+  cut = chosen.shown_cut()
+  piece_rows(model, chosen.split.stacks.map(stack => {
+    Cut { minutes: cut.minutes, layers: cut.layers[stack.start..stack.end] }
+  }))
+}
+
+// The same rows, each after its own stack's rest.
+pub fn scheduled_spreadsheet(model: Model, chosen: Schedule) -> Text {
+  piece_rows(model, chosen.cuts(model))
+}
+
+// There's one cut for each stack.
+fn piece_rows(model: Model, cuts: [Cut]) -> Text {
   var writer = csv.Writer.for_people(',', [:general, :general, :words, :words], :lf)
   writer.write_row([
     "stack", "layer", "roll", "piece", "wait_minutes", "shrinkage_mm", "tolerance_mm",
     "in_tolerance",
   ])
 
-  cut = chosen.shown_cut()
-  for index, stack in chosen.split.stacks {
-    for layer in cut.layers[stack.start..stack.end] {
+  for index, cut in cuts {
+    for layer in cut.layers {
       for at, piece in model.job.pieces {
         writer.write_row([
           "{index + 1}",

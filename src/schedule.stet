@@ -1,6 +1,7 @@
 // Chooses the split that the room can finish soonest.
+import parallel
 import ./booking { Booking, Task }
-import ./model { Model }
+import ./model { Cut, Model }
 import ./needs { Needs }
 import ./room { Room }
 import ./split as splits { Split, Stack }
@@ -30,6 +31,14 @@ pub fn choose(model: Model, room: Room) -> Outcome {
   }
 
   best
+}
+
+// What cutting each stack after its own rest gives.
+pub fn Schedule.cuts(self, model: Model) -> List<Cut> {
+  parallel.filled_by(@bookings.size, index => {
+    wait = model.waits.find(@bookings[index].rest()) else panic("a rest is a wait that's tried")
+    model.forecast_stack(@split.stacks[index])[wait]
+  })
 }
 
 fn Schedule.is_better_than(self, other: Schedule) -> Bool {

@@ -35,6 +35,7 @@ write_job() {
 
   cat > job.json <<END
 {"table_length_m": 8, "spreading_tension_n_per_m": 10, "tolerance_mm": $4, "max_stack_layers": $3,
+ "room": {"tables": 3, "cut_minutes": 30, "opens": "08:00", "closes": "17:00"},
  "pieces": [$pieces], "rolls": [
   {"name": "navy", "weight_gsm": 160, "layers": $1, "recovery_tests": [
     {"tension_n_per_m": 20, "stretched_mm": 526, "relaxed_mm": 500, "readings": [
@@ -47,13 +48,22 @@ END
 
 # A full day's order: 200 layers of 50 pieces, which has to be split. Each of the 10,000 pieces is
 # listed once, and is within tolerance.
+expect_full_order() {
+  tail -n +2 out | tr -d '"' > rows
+  [ "$(wc -l < rows)" -eq 10000 ]
+  [ "$(cut -d, -f2,4 rows | sort -u | wc -l)" -eq 10000 ]
+  awk -F, '$6 > 7 || $6 < -7 || ++count[$1] > 80 * 50 { exit 1 }' rows
+}
+
 write_job 100 50 80 7
 expect_exit 0 "$PROGRAM" --csv job.json
 expect_text err 'Resting time'
-tail -n +2 out | tr -d '"' > rows
-[ "$(wc -l < rows)" -eq 10000 ]
-[ "$(cut -d, -f2,4 rows | sort -u | wc -l)" -eq 10000 ]
-awk -F, '$6 > 7 || $6 < -7 || ++count[$1] > 80 * 50 { exit 1 }' rows
+expect_full_order
+
+# The same order, scheduled.
+expect_exit 0 "$PROGRAM" --schedule --csv job.json
+expect_text err 'Schedule: '
+expect_full_order
 
 write_job 3 2 6 0.1
 expect_exit 1 "$PROGRAM" job.json
@@ -70,4 +80,12 @@ if [ -w /dev/full ]; then
   code=0
   "$PROGRAM" --csv job.json > out 2> /dev/full || code=$?
   [ "$code" -eq 3 ] || { echo "the advice was lost, but the exit code is $code"; exit 1; }
+
+  code=0
+  "$PROGRAM" --schedule job.json > /dev/full 2> err || code=$?
+  [ "$code" -eq 3 ]
+
+  code=0
+  "$PROGRAM" --schedule --csv job.json > out 2> /dev/full || code=$?
+  [ "$code" -eq 3 ] && [ ! -s out ] || { echo "the schedule was lost, with code $code"; exit 1; }
 fi
