@@ -38,28 +38,36 @@ pub fn book(room: Room, waits: [Int], tasks: [Task]) -> List<Booking>? {
 }
 
 fn earliest(room: Room, waits: [Int], task: Task, spreader_free: Int, cut_ends: [Int]) -> Booking? {
-  // Once the room is empty every day is the same, so one more of them settles it.
-  empty_from = max(spreader_free, cut_ends.max() else 0)
-  for spread_start in spreader_free..empty_from + minutes_per_day {
-    if not room.is_open_for(spread_start, task.spread_minutes) { continue }
+  table_free = if cut_ends.size < room.tables { 0 } else { cut_ends.min() else panic("it's full") }
 
-    table = cut_ends.find_where(end => end <= spread_start) else cut_ends.size
-    if table >= room.tables { continue }
+  // Once the room is empty every day is the same, so one more of them settles it.
+  too_late = max(spreader_free, cut_ends.max() else 0) + minutes_per_day
+
+  // For each rest, the earliest start that hasn't been ruled out. The soonest of those is tried
+  // next, and of two that are equal, the one with the shorter rest.
+  rests = waits.filter(wait => wait >= task.need)
+  var starts = List.filled(rests.size, max(spreader_free, table_free))
+  loop {
+    soonest = try starts.find_min_by(start => start)
+    spread_start = starts[soonest]
+    if spread_start >= too_late { return none }
 
     spread_end = spread_start + task.spread_minutes
-    rest = waits.first_where(wait => {
-      wait >= task.need and can_cut(room, cut_ends, spread_end + wait)
-    }) else continue
+    cut_start = spread_end + rests[soonest]
+    delay =
+      max(room.delay_for(spread_start, task.spread_minutes), cut_delay(room, cut_ends, cut_start))
+    if delay == 0 {
+      table = cut_ends.find_where(end => end <= spread_start) else cut_ends.size
+      cut_end = cut_start + room.cut_minutes
+      return Booking { table, spread_start, spread_end, cut_start, cut_end }
+    }
 
-    cut_start = spread_end + rest
-    cut_end = cut_start + room.cut_minutes
-    return Booking { table, spread_start, spread_end, cut_start, cut_end }
+    starts[soonest] += delay
   }
-
-  none
 }
 
-fn can_cut(room: Room, cut_ends: [Int], start: Int) -> Bool {
-  room.is_open_for(start, room.cut_minutes)
-    and cut_ends.all(end => end <= start or start + room.cut_minutes <= end - room.cut_minutes)
+// This is 0 if a cut can begin then. Otherwise none can begin for at least this long.
+fn cut_delay(room: Room, cut_ends: [Int], start: Int) -> Int {
+  clash = cut_ends.first_where(end => start < end < start + 2 * room.cut_minutes)
+  if clash is some(end) { end - start } else { room.delay_for(start, room.cut_minutes) }
 }

@@ -42,8 +42,10 @@ pub Room is Json
 
 pub fn Room.first_minute(self) -> Int { (@start else @opens).minute }
 
-// Whether work that begins then lies within one day's opening hours.
-pub fn Room.is_open_for(self, start: Int, minutes: Int) -> Bool {
+// This is 0 if work that begins then lies within one day's opening hours. Otherwise it's the time
+// until the room next opens.
+pub fn Room.delay_for(self, start: Int, minutes: Int) -> Int {
   of_day = start % minutes_per_day
-  @opens.minute <= of_day and minutes <= @closes.minute - of_day
+  if of_day < @opens.minute { return @opens.minute - of_day }
+  if minutes <= @closes.minute - of_day { 0 } else { minutes_per_day - of_day + @opens.minute }
 }
