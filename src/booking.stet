@@ -12,17 +12,68 @@ pub data Booking { table: Size, spread_start: Int, spread_end: Int, cut_start: I
 pub fn Booking.rest(self) -> Int { @cut_start - @spread_end }
 
 // When the last cut ends. Cuts can come out of order, so that needn't be the last stack's.
-pub fn finish(bookings: [Booking]) -> Int { bookings.map(booking => booking.cut_end).max() else 0 }
+pub fn finish(bookings: [Booking]) -> Int {
+  claim every booking in bookings { booking.cut_end <= result }
+  claim bookings.is_empty() or any booking in bookings { booking.cut_end == result }
+
+  bookings.map(booking => booking.cut_end).max() else 0
+}
+
+// The booking is on one of the room's tables, and nobody works before the start or while it's
+// closed.
+spec fn Booking.fits(self, room: Room) -> Bool {
+  @table < room.tables
+    and (room.start else room.opens).minute <= @spread_start <= @spread_end <= @cut_start
+    and @cut_end == @cut_start + room.cut_minutes
+    and room.is_open_during(@spread_start, @spread_end)
+    and room.is_open_during(@cut_start, @cut_end)
+}
+
+// The two never have the spreader, the cutter or a table at the same time.
+spec fn Booking.makes_way_for(self, later: Booking) -> Bool {
+  @spread_end <= later.spread_start
+    and (@cut_end <= later.cut_start or later.cut_end <= @cut_start)
+    and (@table != later.table or @cut_end <= later.spread_start)
+}
+
+pub spec fn is_workable(room: Room, bookings: [Booking]) -> Bool {
+  every later, booking in bookings {
+    booking.fits(room) and every earlier in 0..later { bookings[earlier].makes_way_for(booking) }
+  }
+}
+
+pub spec fn Booking.serves(self, task: Task, waits: [Int]) -> Bool {
+  @spread_end - @spread_start == task.spread_minutes
+    and waits.has(@cut_start - @spread_end)
+    and @cut_start - @spread_end >= task.need
+}
 
 // Books the tasks in order, each as early as it can be, with a rest that's one of the rising
 // `waits`. Returns none if one of them can never fit the room's hours.
 pub fn book(room: Room, waits: [Int], tasks: [Task]) -> List<Booking>? {
+  require every wait in waits { wait > 0 }
+
+  claim if result is some(booked) { is_workable(room, booked) }
+  claim if result is some(booked) {
+    booked.size == tasks.size and every index, task in tasks { booked[index].serves(task, waits) }
+  }
+
   var bookings = List<Booking>(), spreader_free = room.first_minute()
 
   // For each table that has been used, when its latest cut ends. A table's earlier cuts were over
   // before its latest stack was spread, so only these can be in the way of another.
   var cut_ends = List<Int>()
-  for task in tasks {
+  for done, task in tasks {
+    invariant bookings.size == done and is_workable(room, bookings)
+    invariant every index, made in bookings { made.serves(tasks[index], waits) }
+    invariant cut_ends.size <= room.tables and spreader_free >= (room.start else room.opens).minute
+    invariant every made in bookings {
+      made.spread_end <= spreader_free
+        and made.table < cut_ends.size
+        and made.cut_end <= cut_ends[made.table]
+        and (made.cut_end == cut_ends[made.table] or made.cut_end <= spreader_free)
+    }
+
     booking = try earliest(room, waits, task, spreader_free, cut_ends)
     if booking.table < cut_ends.size {
       cut_ends[booking.table] = booking.cut_end
@@ -38,6 +89,21 @@ pub fn book(room: Room, waits: [Int], tasks: [Task]) -> List<Booking>? {
 }
 
 fn earliest(room: Room, waits: [Int], task: Task, spreader_free: Int, cut_ends: [Int]) -> Booking? {
+  proved require every wait in waits { wait > 0 }
+  proved require cut_ends.size <= room.tables, spreader_free >= (room.start else room.opens).minute
+
+  claim if result is some(found) {
+    found.fits(room) and found.serves(task, waits) and found.spread_start >= spreader_free
+  }
+
+  claim if result is some(found) {
+    found.table <= cut_ends.size
+      and (found.table == cut_ends.size or cut_ends[found.table] <= found.spread_start)
+      and every end in cut_ends {
+        end <= found.cut_start or found.cut_end <= end - room.cut_minutes
+      }
+  }
+
   table_free = if cut_ends.size < room.tables { 0 } else { cut_ends.min() else panic("it's full") }
 
   // Once the room is empty every day is the same, so one more of them settles it.
@@ -48,6 +114,8 @@ fn earliest(room: Room, waits: [Int], task: Task, spreader_free: Int, cut_ends: 
   rests = waits.filter(wait => wait >= task.need)
   var starts = List.filled(rests.size, max(spreader_free, table_free))
   loop {
+    invariant every start in starts { start >= spreader_free and start >= table_free }
+
     soonest = try starts.find_min_by(start => start)
     spread_start = starts[soonest]
     if spread_start >= too_late { return none }

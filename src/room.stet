@@ -42,9 +42,18 @@ pub Room is Json
 
 pub fn Room.first_minute(self) -> Int { (@start else @opens).minute }
 
+pub spec fn Room.is_open_during(self, start: Int, end: Int) -> Bool {
+  midnight = start.floor_div(1440) * 1440
+  midnight + @opens.minute <= start and end <= midnight + @closes.minute
+}
+
 // This is 0 if work that begins then lies within one day's opening hours. Otherwise it's the time
 // until the room next opens.
 pub fn Room.delay_for(self, start: Int, minutes: Int) -> Int {
+  require start >= 0
+
+  claim result >= 0 and (result == 0) == @is_open_during(start, start + minutes)
+
   of_day = start % minutes_per_day
   if of_day < @opens.minute { return @opens.minute - of_day }
   if minutes <= @closes.minute - of_day { 0 } else { minutes_per_day - of_day + @opens.minute }
