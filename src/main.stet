@@ -37,9 +37,93 @@ fn write_advice(text: Str) {
   if Stderr.write(text) is :failed(reason) { fail io.Error { path: "standard error", reason } }
 }
 
+fn print_plan(model: Model, as_csv: Bool) -> u8 {
+  // What's printed first is the plan that was made for this model, and the exit code is 0 just when
+  // that has a wait, which is then safe.
+  claim if succeeds {
+    any plan.recommend(planned) returned chosen {
+      identical(planned, model)
+        and (result == 0) == (chosen.ready is not none)
+        and (result != 0 or plan.is_safe(model, chosen.split, chosen.shown_cut().minutes))
+        and if as_csv {
+          any Stderr.write(text) returned :done { advice.announces(text, chosen) }
+        } else {
+          io.printed() is some(text) and advice.announces(text, chosen)
+        }
+    }
+  }
+
+  // Nothing is printed until there's a plan.
+  claim before io.with_stdout(_) { plan.recommend returned _ }
+  claim before Stderr.write(_) { plan.recommend returned _ }
+  claim never uses Stdout except [io.with_stdout]
+
+  // There's no exit code for success if any output was lost, on either stream.
+  claim if succeeds { io.with_stdout returned _ and io.with_stdout never failed _ }
+  claim if succeeds {
+    every Stderr.write(_) returned outcome { outcome is :done }
+  }
+
+  chosen = plan.recommend(model)
+  summary = advice.summary(model, chosen)
+  if as_csv { write_advice("{summary}\n") }
+
+  output = if as_csv {
+    report.spreadsheet(model, chosen)
+  } else {
+    "{summary}\n\n{report.text(model, chosen)}"
+  }
+
+  io.with_stdout(printer => printer(output))
+  if chosen.ready is none { nothing_works } else { 0 }
+}
+
 // Prints a schedule or says that none fits, and returns the exit code. If no split is safe, it
 // prints nothing and returns none.
 fn print_schedule(model: Model, as_csv: Bool) -> u8? {
+  // One schedule is sought, for this model and its room. The exit code is 0 just when it's found,
+  // and then it's what is printed.
+  claim schedule.choose.calls.size <= 1
+  claim before schedule.choose(given, room) { identical(given, model) and model.job.room == room }
+  claim if succeeds {
+    any schedule.choose(_, _) returned outcome {
+      match outcome {
+        :booked(_) => result == 0
+        :none_fits => result == nothing_works
+        :none_safe => result is none and io.with_stdout never called and Stderr.write never called
+      }
+    }
+  }
+
+  claim before timetable.text(given, chosen) {
+    identical(given, model)
+      and any schedule.choose(_, _) returned :booked(found) { found == chosen }
+  }
+
+  claim if succeeds and result == 0 {
+    any timetable.text(_, _) returned text {
+      if as_csv {
+        any Stderr.write(written) returned :done { written == text.bytes }
+      } else {
+        io.printed() == text.bytes
+      }
+    }
+  }
+
+  // Nothing is printed for a job that has no room.
+  claim before io.with_stdout(_) { schedule.choose returned _ }
+  claim before Stderr.write(_) { schedule.choose returned _ }
+  claim never uses Stdout except [io.with_stdout]
+
+  // There's no exit code for success if any output was lost, on either stream.
+  claim if succeeds and result is not none {
+    io.with_stdout returned _ and io.with_stdout never failed _
+  }
+
+  claim if succeeds {
+    every Stderr.write(_) returned outcome { outcome is :done }
+  }
+
   room = model.job.room else fail job.Refusal.no_room
   (summary, rows, exit_code) = match schedule.choose(model, room) {
     :booked(chosen) => (
@@ -57,47 +141,29 @@ fn print_schedule(model: Model, as_csv: Bool) -> u8? {
 }
 
 fn run(source: [u8], as_csv: Bool, as_schedule: Bool) -> u8 {
-  // What's printed first is the plan that was made for this job, and the exit code is 0 just when
-  // that has a wait, which is then safe.
-  claim if succeeds {
-    any plan.recommend(model) returned chosen {
-      identical(model.job, job.read(source))
-        and (result == 0) == (chosen.ready is not none)
-        and (result != 0 or plan.is_safe(model, chosen.split, chosen.shown_cut().minutes))
-        and if as_csv {
-          any Stderr.write(text) returned :done { advice.announces(text, chosen) }
-        } else {
-          io.printed() is some(text) and advice.announces(text, chosen)
-        }
-    }
+  // Only these two print, and only for the job that was read, so nothing is if that's refused.
+  claim before print_plan(model, csv) {
+    job.read returned _ and identical(model.job, job.read(source)) and csv == as_csv
   }
 
-  // Nothing is printed until there's a plan, and so nothing for a job that's refused.
-  claim before io.with_stdout(_) { plan.recommend returned _ }
-  claim before Stderr.write(_) { plan.recommend returned _ }
-  claim never uses Stdout except [io.with_stdout]
+  claim before print_schedule(model, csv) {
+    job.read returned _ and identical(model.job, job.read(source)) and csv == as_csv
+  }
 
-  // There's no exit code for success if any output was lost, on either stream.
-  claim if succeeds { io.with_stdout returned _ and io.with_stdout never failed _ }
+  claim never uses Stdout except [print_plan, print_schedule]
+  claim never uses Stderr except [print_plan, print_schedule]
+
+  // There's one answer, and the exit code is that answer's.
+  claim print_plan.calls.size <= 1 and print_schedule.calls.size <= if as_schedule { 1 } else { 0 }
+  claim before print_plan(_, _) { not as_schedule or print_schedule returned none }
   claim if succeeds {
-    every Stderr.write(_) returned outcome { outcome is :done }
+    (any print_plan(_, _) returned code { result == code })
+      or any print_schedule(_, _) returned code { code == result }
   }
 
   model = Model(job.read(source))
   if as_schedule and print_schedule(model, as_csv) is some(exit_code) { return exit_code }
-
-  chosen = plan.recommend(model)
-  summary = advice.summary(model, chosen)
-  if as_csv { write_advice("{summary}\n") }
-
-  output = if as_csv {
-    report.spreadsheet(model, chosen)
-  } else {
-    "{summary}\n\n{report.text(model, chosen)}"
-  }
-
-  io.with_stdout(printer => printer(output))
-  if chosen.ready is none { nothing_works } else { 0 }
+  print_plan(model, as_csv)
 }
 
 fn main() -> u8 {

@@ -10,8 +10,27 @@ import ./split { Split, Stack }
 // once. The need is none if no wait is safe.
 pub type Needs { by_rolls: Map<List<Size>, Int?> }
 
+pub spec fn Needs.are_for(self, model: Model) -> Bool {
+  every rolls, need in @by_rolls { plan.is_need(model, rolls, need) }
+}
+
+// Each task has its own stack's spreading time and need. Only a safe split has such tasks.
+pub spec fn are_tasks_of(model: Model, split: Split, tasks: [Task]) -> Bool {
+  tasks.size == split.stacks.size and every index, stack in split.stacks {
+    tasks[index].spread_minutes == known_spreading(stack, model.job.minutes_per_layer)
+      and plan.is_need(model, model.rolls_in(stack), tasks[index].need)
+  }
+}
+
+// This is optional so that a proof needn't show that it returns.
+fn known_spreading(stack: Stack, minutes_per_layer: Minutes) -> Size? {
+  spreading_minutes(stack.height(), minutes_per_layer)
+}
+
 // Simulates the stacks of these splits.
 pub fn Needs.new(model: Model, splits: [Split]) -> Needs {
+  claim if succeeds { result.are_for(model) }
+
   var seen = Set<List<Size>>(), kinds = List<Stack>()
   for split in splits {
     for stack in split.stacks {
@@ -20,8 +39,12 @@ pub fn Needs.new(model: Model, splits: [Split]) -> Needs {
   }
 
   found = parallel.map(kinds, stack => plan.need_of(model, stack))
+  prove every index, stack in kinds { plan.is_need(model, model.rolls_in(stack), found[index]) }
+
   var by_rolls = Map<List<Size>, Int?>()
   for index, stack in kinds {
+    invariant every rolls, need in by_rolls { plan.is_need(model, rolls, need) }
+
     by_rolls[model.layer_rolls[stack.start..stack.end]] = found[index]
   }
 
@@ -29,11 +52,18 @@ pub fn Needs.new(model: Model, splits: [Split]) -> Needs {
 }
 
 pub fn Needs.of(self, model: Model, stack: Stack) -> Int? {
+  claim if @are_for(model) { plan.is_need(model, model.rolls_in(stack), result) }
+
   @by_rolls.get(model.layer_rolls[stack.start..stack.end]) else panic("its kind was simulated")
 }
 
 // One task for each stack, or none if the split isn't safe.
 pub fn Needs.tasks(self, model: Model, split: Split) -> List<Task>? {
+  claim if @are_for(model) and result is some(found) { are_tasks_of(model, split, found) }
+  claim every others: List<Task> {
+    if @are_for(model) and are_tasks_of(model, split, others) { result == others }
+  }
+
   var tasks = List<Task>()
   for stack in split.stacks {
     spread_minutes = spreading_minutes(stack.height(), model.job.minutes_per_layer)

@@ -33,6 +33,20 @@ pub spec fn is_safe(model: Model, split: Split, minutes: Int) -> Bool {
   }
 }
 
+// The same for one stack, whose layers are of these rolls.
+pub spec fn is_safe_stack(model: Model, rolls: [Size], minutes: Int) -> Bool {
+  model.waits.has(minutes) and every wait, tried in model.waits {
+    if tried >= minutes { stack_holds(model, rolls, wait) }
+  }
+}
+
+// The stack is safe after each wait from its need on, and after no other.
+pub spec fn is_need(model: Model, rolls: [Size], need: Int?) -> Bool {
+  (if need is some(shortest) { model.waits.has(shortest) }) and every minutes in model.waits {
+    is_safe_stack(model, rolls, minutes) == (need is some(least) and least <= minutes)
+  }
+}
+
 spec fn split_holds(model: Model, split: Split, wait: Int) -> Bool {
   every stack in split.stacks { stack_holds(model, model.rolls_in(stack), wait) }
 }
@@ -162,7 +176,16 @@ pub fn last_cut(model: Model, stack: Stack) -> Cut {
 
 // The shortest wait from which this stack is within tolerance, if there is one.
 pub fn need_of(model: Model, stack: Stack) -> Int? {
-  model.waits[try first_lasting(model.job, model.forecast_stack(stack))]
+  require stack.start <= stack.end <= model.layer_rolls.size
+
+  claim if succeeds { is_need(model, model.rolls_in(stack), result) }
+
+  cuts = model.forecast_stack(stack)
+  prove every wait, cut in cuts {
+    is_within_tolerance(model.job, cut) == stack_holds(model, model.rolls_in(stack), wait)
+  }
+
+  model.waits[try first_lasting(model.job, cuts)]
 }
 
 // The first cut that holds its size, as all the later ones do. A piece can come within tolerance

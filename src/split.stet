@@ -96,7 +96,18 @@ spec fn is_in_one_run(stack: Stack, runs: [Size]) -> Bool {
 
 // Adds the stacks of another split, for the layers that come next in the order.
 pub fn Split.append(edit self, next: Split) {
-  for stack in next.stacks { @add_stack(stack.height()) }
+  claim @layer_count == old @layer_count + next.layer_count
+  claim every limit: Int {
+    if (old self).fits(old @layer_count, limit) and next.fits(next.layer_count, limit) {
+      @fits(@layer_count, limit)
+    }
+  }
+
+  for done, stack in next.stacks {
+    invariant @layer_count == old @layer_count + layers_before(next.stacks, done)
+
+    @add_stack(stack.height())
+  }
 }
 
 fn Split.add_stack(edit self, height: Size) {
