@@ -65,8 +65,6 @@ pub fn book(room: Room, waits: [Int], tasks: [Task]) -> List<Booking>? {
   var cut_ends = List<Int>()
   for done, task in tasks {
     invariant bookings.size == done and is_workable(room, bookings)
-    invariant every index, made in bookings { made.serves(tasks[index], waits) }
-    invariant cut_ends.size <= room.tables and spreader_free >= (room.start else room.opens).minute
     invariant every made in bookings {
       made.spread_end <= spreader_free
         and made.table < cut_ends.size

@@ -65,7 +65,18 @@ pub fn Needs.tasks(self, model: Model, split: Split) -> List<Task>? {
   }
 
   var tasks = List<Task>()
-  for stack in split.stacks {
+  for done, stack in split.stacks {
+    // These aren't needed, but without them the proof takes a long search.
+    invariant tasks.size == done and every index, task in tasks {
+      task.spread_minutes == known_spreading(split.stacks[index], model.job.minutes_per_layer)
+    }
+
+    invariant every index, task in tasks {
+      if @are_for(model) {
+        plan.is_need(model, model.rolls_in(split.stacks[index]), task.need)
+      }
+    }
+
     spread_minutes = spreading_minutes(stack.height(), model.job.minutes_per_layer)
     tasks.push(Task { spread_minutes, need: try @of(model, stack) })
   }
