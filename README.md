@@ -5,6 +5,7 @@ Knit fabric comes off the roll stretched, so pieces that are cut too soon end up
     stet build -o tmp/fabric-rest
     tmp/fabric-rest examples/t-shirts.json
     tmp/fabric-rest --csv examples/t-shirts.json > tmp/pieces.csv
+    tmp/fabric-rest --schedule examples/t-shirts.json
 
 The report begins like this, and goes on with tables by layer and by wait.
 
@@ -28,7 +29,18 @@ The wait holds for the stacks that are listed. Other stacks can spoil pieces eve
 
 `--csv` prints a row for each cut piece, and puts the advice on standard error. A file name of `-` reads standard input. An order of 200 layers takes 10 to 25 seconds, and a stack of several hundred takes a minute or more.
 
-The exit code is 0 with a recommendation, 1 if no height and wait work, 2 if the job is refused, 3 if output was lost, and 4 if the simulation failed.
+The exit code is 0 with a recommendation or a schedule, 1 if no height and wait work or no schedule fits the room's hours, 2 if the job is refused, 3 if output was lost, and 4 if the simulation failed.
+
+## A schedule
+`--schedule` gives each stack a rest of its own, and books it on the tables, the spreader and the cutter of the job's `room`. Of the splits that it tries, it picks the one whose last cut ends soonest.
+
+    Schedule: 2 stacks, all cut by day 2 08:40
+    Stack 1, table 1: 10 of navy jersey. Spread day 1 08:00 to 08:10, rest 24 h (needs 15 h), cut day 2 08:10 to 08:40.
+    Stack 2, table 2: 6 of gray interlock. Spread day 1 08:10 to 08:16, rest 25 min (needs 25 min), cut day 1 08:41 to 09:11.
+
+A rest is always one of the waits that are tried, so it can be longer than the stack needs if the room is closed or the cutter is busy. Any warnings follow the stacks. With `--csv` all of that goes to standard error, and each row has its own stack's rest. If no split is safe, the answer is the one without `--schedule`. NOTES.md has the rules in full.
+
+It simulates the stacks of every split, on all of the computer's cores. On four, an order of 200 layers takes 5 to 15 seconds.
 
 ## The job
 Start from [examples/t-shirts.json](examples/t-shirts.json). Tensions are in newtons per meter of the fabric's width: 100 g hung on a swatch 5 cm wide is about 20.
@@ -44,8 +56,9 @@ Start from [examples/t-shirts.json](examples/t-shirts.json). Tensions are in new
 | `table_friction`, `layer_friction` | Coefficients of friction, 0.3 and 0.6 by default. They matter a lot, so measure yours: each is the tangent of the tilt at which a swatch slides |
 | `rolls` | In spreading order, each with `name`, `weight_gsm`, `recovery_tests` and the number of `layers` ordered. Every layer gives one of each piece |
 | `pieces` | Each with `name`, `start_m` from the end of the table, `length_m` along it, and perhaps its own `tolerance_mm` |
+| `room` | Needed only for `--schedule`. It has `tables` and `cut_minutes`, each from 1 to 1000, and the times when it `opens` and `closes`, such as `"08:00"`. Work may begin at `start` on day 1, which is `opens` by default |
 
-For a **recovery test**, mark two lines on a swatch, along the roll. Hold it at a known `tension_n_per_m`, near the spreading tension, until it stops stretching, and measure `stretched_mm` between the marks. Let it lie loose, and take at least three `readings`, from about a minute to as long as you'd wait. `relaxed_mm` is the distance once it has stopped moving. Several tests of one roll are fitted together.
+For a **recovery test**, mark two lines on a swatch, along the roll. Mark them at least 500 mm apart, since half a millimeter misread on a short swatch can change the plan. Hold it at a known `tension_n_per_m`, near the spreading tension, until it stops stretching, and measure `stretched_mm` between the marks. Let it lie loose, and take at least three `readings`, from about a minute to as long as you'd wait. `relaxed_mm` is the distance once it has stopped moving. Several tests of one roll are fitted together.
 
 ## The model
 Each layer is a chain of 48 cells, made of springs and dampers that are fitted to its roll's tests. Layers are laid one at a time and let go at both ends. Each sticks to what's below it until the force exceeds the friction from the weight above, and then slips. So the ends recover first, the middle keeps some stretch however long it rests, and older or stiffer layers hold the others back.
@@ -53,21 +66,28 @@ Each layer is a chain of 48 cells, made of springs and dampers that are fitted t
 The springs are linear, and the model leaves out width, buckling, humidity and washing. It hasn't been compared with real fabric.
 
 ## What's proved and what's tested
-**Proved**, whenever the program comes to an answer:
+**Proved**, whenever the program comes to an answer. The first two are about the advice without `--schedule`:
 - **The wait that's printed is safe.** In the simulation, every piece in every layer is within its tolerance after that wait, and after each longer one that's tried, up to `max_wait_hours`. That's true of no shorter wait that's tried. The advice begins with that wait, the number of stacks and the height of the tallest.
 - **No split that's tried works with fewer stacks.** Every height up to `max_stack_layers` is tried as the limit, once with the rolls together and once with no two in a stack. If none of those splits has a safe wait, the advice begins "No stack height", goes on to say that the figures aren't a recommendation, and the exit code isn't 0. It says that in no other case.
 - **Each ordered layer is in exactly one stack,** and no stack is higher than `max_stack_layers`. The forecast has each layer once, with one figure for each piece.
 - **Each figure is that of the layer's own roll and level.** The simulation is given the job's table length, tension, frictions and minutes per layer. Each layer is laid in order, with its own roll's weight and the fit to all of that roll's tests. The figure is the simulation's at that level, place and wait, rounded away from zero by up to 0.1 mm.
 - **A roll without a recovery test is refused,** and the refusal holds that roll's name. That's so whatever else is wrong with the job, if the file is JSON, every roll has a name, and no field is given twice. No advice or report is printed for a job that's refused.
-- **Exit code 0 means that a safe wait was printed,** and that no output was lost, apart from what the argument parser answers by itself, such as `--help`.
+- **Exit code 0 means that a safe wait or a schedule was printed,** and that no output was lost, apart from what the argument parser answers by itself, such as `--help`.
 
-**Where the proofs stop.** They take the fit, the simulation's steps and the measuring of a piece on its layer as they are, so they show that those get the right inputs and that their answers are used rightly, but not that the physics is right. They cover the waits that are tried, and not the times between them. Of the output, they cover only the advice's first two lines. They don't show that a valid job is accepted, or that the program comes to an answer.
+**Proved of a schedule:**
+- **Every ordered layer is cut once, after a safe rest.** It's in exactly one stack, no higher than `max_stack_layers`, and each stack has one booking. In the simulation, all of a stack's pieces are within tolerance after its rest, and after each longer wait that's tried. Its need is the shortest wait of which that's true.
+- **Nothing is booked twice, and nobody works while the room is closed.** No two stacks have the spreader, the cutter or a table at once. Each spreading and each cut lies within one day's hours, from `start` on, and each cut takes `cut_minutes`.
+- **The order is finished no later than with the stacks that are recommended without `--schedule`,** or with any other safe split that's tried then, if the program books those the same way. If one of them can be booked, there is a schedule. That each stack is booked as early as the rules allow is only tested.
+
+**Where the proofs stop.** They take the fit, the simulation's steps and the measuring of a piece on its layer as they are, so they show that those get the right inputs and that their answers are used rightly, but not that the physics is right. They cover the waits that are tried, and not the times between them. Of the output, they cover only the advice's first two lines, and that the text made from the chosen schedule is printed whole. They don't show that a valid job is accepted, or that the program comes to an answer.
 
 **Only tested:**
 - The physics. The fit is tested against known fabrics and with several tests of one roll. Friction is tested against Coulomb's law at every joint of random stacks of mixed rolls. The simulation is tested against cases with exact answers, and against finer cells and steps.
 - Cuts between two of the later waits. They're within tolerance at the halfway points of eight jobs, but not always: one test has a job that's out by 0.05 mm a minute after its recommended wait.
 - The spacing of the waits, that stacks are even, and which of two splits with as many stacks wins.
 - The report's tables and the CSV. For random jobs, the CSV's pieces and figures, the advice's list of stacks, the wait and the exit code are compared with stacks that the test lays itself.
-- Reading the file, that a blank such as `[{}]` counts as no test, the other refusals, the reasons and warnings, which of the exit codes 1 to 3 a failure gets, and that a refusal prints the rolls' names.
+- A schedule's other rules: the time that spreading takes, the earliest start, table and cut, the split that's added for each wait, ties, and when none fits. Bookings and choices are compared with slow models of those rules.
+- A schedule's wording, warnings and CSV. For random jobs, the printed lines are read back, checked minute by minute for clashes, and compared with stacks that the test lays itself.
+- Reading the file and its room, that a blank such as `[{}]` counts as no test, the other refusals, the reasons and warnings, which of the exit codes 1 to 3 a failure gets, and that a refusal prints the rolls' names.
 
 **Checked on every run:** that each step's forces converge. If they don't, the program stops and recommends nothing. No job is known to cause that, so its exit code, 4, isn't tested.

@@ -38,5 +38,6 @@
     {"name": "back", "start_m": 2.6, "length_m": 0.75},
     {"name": "sleeve", "start_m": 3.4, "length_m": 0.25},
     {"name": "neckband", "start_m": 5.3, "length_m": 0.45, "tolerance_mm": 3}
-  ]
+  ],
+  "room": {"tables": 2, "cut_minutes": 30, "opens": "08:00", "closes": "17:00"}
 }
