@@ -1,7 +1,7 @@
 # Notes
 
 ## Open questions
-None.
+- **What should happen to a stack that would spoil over the days off?** A stack can be within tolerance at `max_wait_hours` and out of it later, as when a layer's end creeps in from under a piece. The ticket would allow that rest, but rule 7 doesn't. So it isn't booked, and the stack gets the earliest booking that's safe, which may mean an empty table over the weekend, or no schedule. The schedule doesn't say that this was why.
 
 ## Rules that must always hold
 1. If I spread the stacks and wait as long as I'm told, every piece in every layer is within tolerance in the model. It still is at each later wait that's tried, up to my longest.
@@ -11,8 +11,9 @@ None.
 5. Layers slip only where friction can't hold them, and friction never pushes them along.
 6. If nothing works, I'm told so, and never given a wait that is merely the least bad.
 7. If I follow the schedule, every ordered piece is cut exactly once, and is within tolerance in the model when its stack's cut begins.
-8. No table, spreader or cutter is booked twice at once, and nobody works while the room is closed.
+8. No table, spreader or cutter is booked twice at once, and nobody works while the room is closed. Nobody spreads or cuts on a day off.
 9. The order is never finished later than with the stacks recommended without `--schedule`, booked by the same rules.
+10. Without `--schedule`, good days off change nothing.
 
 ## Other rules
 - Every layer is spread from one end of the table to the other, and let go at both. For a shorter spread, enter its length as the table's.
@@ -34,12 +35,16 @@ None.
 - Places and lengths on the table are given to the millimeter, tolerances to 0.1 mm, and the longest wait in whole hours. A job is refused if one is finer than that, or if any field is given twice. Every number has a generous range, listed at the top of src/job.stet, and a refusal states it.
 
 ### With `--schedule`
-- A bad room is always refused, and with `--schedule` so is a missing one. Times are written exactly as HH:MM. A `room` or a `start` of `null` counts as left out.
-- A stack's need is the shortest tried wait at which it's within tolerance, and stays so at every longer one. A split is safe if all its stacks have needs.
+- A bad room is always refused, and with `--schedule` so is a missing one. Times are written exactly as HH:MM. A `room`, a `start` or a `days_off` of `null` counts as left out, and so does an empty `days_off`.
+- `days_off` has whole day numbers from 1 to 366, in any order. Any other entry, or a day that's given twice, makes a bad room, and the refusal names `days_off`.
+- A stack's need is the shortest tried wait at which it's within tolerance, and stays so at every longer one up to `max_wait_hours`. A split is safe if all its stacks have needs.
 - The usual splits are tried, and one more for each tried wait: the rolls apart, each in the fewest even stacks whose needs are all at most that wait. A wait that some roll can't meet adds no split.
-- There's one spreader and one cutter. Each spreading and each cut lies within one day's opening hours, and every day is a working day. One thing may begin at the minute when another ends.
+- There's one spreader and one cutter. Each spreading and each cut lies within one working day's opening hours. One thing may begin at the minute when another ends.
+- Days off keep their numbers, and every day after day 366 is a working day. If day 1 is off, work may begin when the room opens on the first working day, whatever `start` says.
 - Spreading takes the layers times `minutes_per_layer`, rounded up to a whole minute. That's worked out in decimals, so 10 layers at 1.1 take 11 min.
-- A rest runs from the end of spreading to the start of cutting, overnight too. It's a tried wait, no shorter than the need. A stack holds its table until its cut ends.
+- A rest runs from the end of spreading to the start of cutting, overnight and through days off too. The printed rest, the warnings and the CSV all go by that whole time. A stack holds its table until its cut ends.
+- A rest up to `max_wait_hours` is a tried wait, no shorter than the need.
+- A rest may run past `max_wait_hours` by up to 24 h for each day off between its spreading and its cut. It's then a whole number of hours up to 2 days, a multiple of 4 h up to a week, and whole days after that, wherever the limit falls. The stack has to be within tolerance after that very rest, but needn't be after the other rests past the limit.
 - Stacks are booked in order, and no booking is moved. Each starts at the earliest minute, once the previous one is spread, at which a table is free and its cut can be booked. It takes the lowest-numbered free table and the earliest such cut, so cuts may come out of order.
 - The split whose last cut ends soonest wins. Ties go to fewer stacks, and then to the higher stack where they first differ.
 - The warnings follow the stacks, roll by roll: a poor fit first, and then each different rest of that roll that's outside its readings, shortest first.
