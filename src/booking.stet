@@ -104,8 +104,10 @@ fn earliest(room: Room, waits: [Int], task: Task, spreader_free: Int, cut_ends: 
 
   table_free = if cut_ends.size < room.tables { 0 } else { cut_ends.min() else panic("it's full") }
 
-  // Once the room is empty every day is the same, so one more of them settles it.
-  too_late = max(spreader_free, cut_ends.max() else 0) + minutes_per_day
+  // Once the room is empty and the days off are over, every day is the same, so one more of them
+  // settles it.
+  too_late =
+    max(max(spreader_free, cut_ends.max() else 0), room.end_of_days_off()) + minutes_per_day
 
   // For each rest, the earliest start that hasn't been ruled out. The soonest of those is tried
   // next, and of two that are equal, the one with the shorter rest.

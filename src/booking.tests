@@ -2,7 +2,7 @@ import json
 import random
 import ./diary { booked_by_hand }
 import ./room { ClockTime }
-import ./samples { day_room }
+import ./samples { any_days_off, day_room, with_days_off }
 
 const sample_waits: List<Int> = [5, 30, 60, 900, 1440]
 
@@ -38,6 +38,18 @@ test "there's no booking if the spreading, the cut or the rest can never fit" {
   expect booked(day_room.replace("17:00", "08:39"), [(10, 900)]) is none
 }
 
+test "neither spreading nor cutting is booked on a day off" {
+  room = with_days_off(day_room.replace(`"opens"`, `"start": "16:50", "opens"`), "[3, 2]")
+  expect booked(room, [(each(10, 11), 5)]) is some([(0, 4800, _)])
+}
+
+test "if day 1 is off, work begins when the room next opens, whatever the start" {
+  room = day_room.replace(`"opens"`, `"start": "15:00", "opens"`)
+  last = each(1, 2, 366)
+  expect booked(with_days_off(room, "{List.filled_by(last, at => at + 1)}"), [(10, 5)])
+    == [(0, last * 1440 + 480, last * 1440 + 495)]
+}
+
 fn any_room(edit rng: random.Rng) -> Room {
   opens = if rng.below(4) == 0 { 0 } else { rng.between(0, 900) }
   closes = if rng.below(4) == 0 { 1439 } else { opens + rng.between(1, 539) }
@@ -47,6 +59,7 @@ fn any_room(edit rng: random.Rng) -> Room {
     opens: ClockTime { minute: opens },
     closes: ClockTime { minute: closes },
     start: ClockTime { minute: rng.between(opens, closes - 1) },
+    days_off: if rng.below(3) == 0 { none } else { any_days_off(edit rng) },
   }
 }
 

@@ -2,9 +2,13 @@
 import ./booking { Booking, Task }
 import ./room { Room }
 
+fn days_off(room: Room) -> List<Int> { room.days_off?.map(day => Int(day)) else [] }
+
 fn is_open(room: Room, start: Int, end: Int) -> Bool {
   midnight = start / 1440 * 1440
-  midnight + room.opens.minute <= start and end <= midnight + room.closes.minute
+  midnight + room.opens.minute <= start
+    and end <= midnight + room.closes.minute
+    and not days_off(room).has(midnight / 1440 + 1)
 }
 
 fn overlap(one: (Int, Int), other: (Int, Int)) -> Bool { max(one.0, other.0) < min(one.1, other.1) }
@@ -20,10 +24,11 @@ fn is_allowed(room: Room, booked: [Booking], next: Booking) -> Bool {
     })
 }
 
-// Tries every minute, table and rest, until three days after the last cut.
+// Tries every minute, table and rest, until three days after the last cut and the last day off.
 fn first_allowed(room: Room, waits: [Int], booked: [Booking], task: Task) -> Booking? {
   from = booked.last()?.spread_end else (room.start else room.opens).minute
-  for spread_start in from..(booked.map(other => other.cut_end).max() else 0) + 3 * 1440 {
+  ends = booked.map(other => other.cut_end) + days_off(room).map(day => day * 1440)
+  for spread_start in from..(ends.max() else 0) + 3 * 1440 {
     spread_end = spread_start + task.spread_minutes
     for table in 0..room.tables {
       for wait in waits {

@@ -1,5 +1,5 @@
 import random
-import ./samples { day_room, jersey_test, job_json, roll_json, with_room }
+import ./samples { day_room, jersey_test, job_json, roll_json, with_days_off, with_room }
 
 fn refusal_of(source: Str) -> Text {
   _ = read(source) catch refusal { return refusal.message() }
@@ -204,4 +204,18 @@ test "a room opens before it closes, and work starts while it's open" {
 
 test "a room with a field that's missing or unknown is refused" {
   expect refusal_of_room(`"tables": 2,`, each("", `"tables": 2, "cutters": 2,`)).contains("room")
+}
+
+fn job_with_days_off(days: Str) -> Text {
+  with_days_off(with_room(job_json([roll_json("navy", 1)])), days)
+}
+
+test "days off are whole numbers from 1 to 366, in any order" {
+  expect read(job_with_days_off("[366, 1, 7]")).room?.days_off == Set.of([1, 7, 366])
+  expect refusal_of(job_with_days_off(each("[]", "null"))) == "accepted"
+}
+
+test "any other entry, or a day that's given twice, is refused by the field's name" {
+  days = each("[0]", "[367]", "[-1]", "[2.5]", `["2"]`, "[2, null]", "[[2]]", "2", "[2, 3, 2]")
+  expect refusal_of(job_with_days_off(days)).starts_with(`"room.days_off`)
 }

@@ -6,7 +6,7 @@ import server/scenarios { CommandResult, run_command }
 import ./job { Job, Meters, Millimeters, Piece, Reading, RecoveryTest, Roll }
 import ./recovery
 import ./room { ClockTime, Room }
-import ./samples { job_json, roll_json, stable_test, with_room }
+import ./samples { job_json, roll_json, stable_test, with_days_off, with_room }
 import ./spread { Cloth, Setup, Spread }
 
 fn with_job(source: Str, scene: fn()) {
@@ -475,6 +475,42 @@ test "if no split is safe, the answer is the one without --schedule" with scenar
     command = each("job.json", "--csv job.json")
     expect run_command("--schedule {command}") == run_command(command)
     expect run_command(command).exit_code == 1
+  })
+}
+
+test "if day 1 is off, work begins on the first working day" with scenarios {
+  set_time_limit(120s)
+  source = json.encode(t_shirts([jersey(10), interlock("gray", 6)], 2, "15:00"))
+  expect_schedule(with_days_off(source, "[1, 5]"), [
+    "Schedule: 2 stacks, all cut by day 3 08:40",
+    "Stack 1, table 1: 10 of navy jersey. Spread day 2 08:00 to 08:10, rest 24 h (needs 15 h), cut day 3 08:10 to 08:40.",
+    "Stack 2, table 2: 6 of gray interlock. Spread day 2 08:10 to 08:16, rest 25 min (needs 25 min), cut day 2 08:41 to 09:11.",
+  ])
+}
+
+test "a day off that's given twice is refused, even without --schedule" with scenarios {
+  source = json.encode(t_shirts([jersey(10), interlock("gray", 6)], 2))
+  with_job(with_days_off(source, "[2, 3, 2]"), () => {
+    expect run_command(each("job.json", "--schedule job.json")) == CommandResult {
+      exit_code: 2,
+      stderr: "fabric-rest: \"room.days_off[2]\": appears twice\n",
+    }
+  })
+}
+
+test "days off change nothing without --schedule, or if there are none" with scenarios {
+  source = with_room(job_json([roll_json("navy", 2)]))
+  (command, days) = each(
+    ("-", "[2, 3]"),
+    ("--csv -", "[2, 3]"),
+    ("--schedule --csv -", "[]"),
+    ("--schedule --csv -", "null"),
+  )
+
+  with_job("", () => {
+    before = run_command(command, input: source)
+    expect before.exit_code == 0
+      and run_command(command, input: with_days_off(source, days)) == before
   })
 }
 

@@ -4,6 +4,7 @@ import json { Json }
 pub const minutes_per_day = 1440
 
 type Count = Int where 1 <= it <= 1000
+pub type Day = Int where 1 <= it <= 366
 type MinuteOfDay = Int where 0 <= it < minutes_per_day
 
 // A time of day, from 00:00 to 23:59.
@@ -31,6 +32,7 @@ pub data Room {
   opens: ClockTime,
   closes: ClockTime,
   start: ClockTime? = none,
+  days_off: Set<Day>? = none,
 }
   where opens.minute < closes.minute, "opens has to be before closes",
     opens.minute <= (start else opens).minute < closes.minute,
@@ -42,19 +44,32 @@ pub Room is Json
 
 pub fn Room.first_minute(self) -> Int { (@start else @opens).minute }
 
+pub fn day_of(minute: Int) -> Int { minute / minutes_per_day + 1 }
+
+// The midnight from which every day is a working day.
+pub fn Room.end_of_days_off(self) -> Int {
+  days = @days_off else return 0
+  (days.keys().max() else 0) * minutes_per_day
+}
+
+fn Room.is_off(self, day: Int) -> Bool {
+  @days_off is some(days) and Day.of(day) is some(listed) and days.has(listed)
+}
+
 pub spec fn Room.is_open_during(self, start: Int, end: Int) -> Bool {
   midnight = start.floor_div(1440) * 1440
   midnight + @opens.minute <= start and end <= midnight + @closes.minute
 }
 
-// This is 0 if work that begins then lies within one day's opening hours. Otherwise it's the time
-// until the room next opens.
+// This is 0 if work that begins then lies within one working day's opening hours. Otherwise it
+// can't begin for at least this long.
 pub fn Room.delay_for(self, start: Int, minutes: Int) -> Int {
   require start >= 0
 
   claim result >= 0 and (result == 0) == @is_open_during(start, start + minutes)
 
-  of_day = start % minutes_per_day
-  if of_day < @opens.minute { return @opens.minute - of_day }
-  if minutes <= @closes.minute - of_day { 0 } else { minutes_per_day - of_day + @opens.minute }
+  var day = day_of(start)
+  if minutes > @closes.minute - start % minutes_per_day { day += 1 }
+  while @is_off(day) { day += 1 }
+  max((day - 1) * minutes_per_day + @opens.minute - start, 0)
 }

@@ -1,4 +1,6 @@
 // Jobs that several modules' tests share.
+import random
+import ./room { Day }
 
 pub const jersey_test = `
   {"tension_n_per_m": 20, "stretched_mm": 530, "relaxed_mm": 500, "readings": [
@@ -32,3 +34,15 @@ pub fn with_room(job: Str, room: Str = day_room) -> Text {
 }
 
 pub fn job_json(rolls: [Text]) -> Text { job_template.replace("ROLLS", rolls.join(", ")) }
+
+// `job` may also be just a room. `days` is in JSON.
+pub fn with_days_off(job: Str, days: Str) -> Text {
+  job.replace(`"opens"`, "\"days_off\": {days}, \"opens\"")
+}
+
+// Up to four of the first week's days, in any order.
+pub fn any_days_off(edit rng: random.Rng) -> Set<Day> {
+  var days = Set<Day>()
+  for _ in 0..rng.between(1, 4) { _ = days.add(rng.between(1, 7)) }
+  days
+}

@@ -3,7 +3,7 @@ import printf
 import ./advice { duration }
 import ./booking
 import ./model { Model }
-import ./room { ClockTime, minutes_per_day }
+import ./room { ClockTime, day_of, minutes_per_day }
 import ./schedule { Schedule }
 
 pub const none_fits = "No schedule fits the room's hours.\n"
@@ -31,7 +31,7 @@ fn stack_line(model: Model, chosen: Schedule, index: Size) -> Text {
     + "cut {day_and_time(booked.cut_start)} to {time_of_day(booked.cut_end)}."
 }
 
-fn day_and_time(minute: Int) -> Text { "day {minute / minutes_per_day + 1} {time_of_day(minute)}" }
+fn day_and_time(minute: Int) -> Text { "day {day_of(minute)} {time_of_day(minute)}" }
 fn time_of_day(minute: Int) -> ClockTime { ClockTime { minute: minute % minutes_per_day } }
 
 fn warnings(model: Model, chosen: Schedule) -> List<Text> {
