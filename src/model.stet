@@ -18,6 +18,9 @@ pub type Model {
 
   // The waits that are tried, in minutes from when a stack's top layer is let go.
   pub readonly waits: List<Int>,
+
+  // The waits, and then the longer rests that the room's days off may allow.
+  pub readonly rests: List<Int>,
 }
   claim @cloths.size == @job.rolls.size
   claim every index, roll in @job.rolls { is_cloth_of(@cloths[index], roll) }
@@ -30,6 +33,9 @@ pub type Model {
   }
 
   claim rises_to(@waits, @job.max_wait_hours * 60)
+  claim @waits.size <= @rests.size and every index, minutes in @rests {
+    if index < @waits.size { minutes == @waits[index] } else { minutes > @job.max_wait_hours * 60 }
+  }
 
 // The cloth has the roll's weight, and is fitted to all of the roll's tests.
 spec fn is_cloth_of(cloth: Cloth, roll: Roll) -> Bool {
@@ -75,7 +81,9 @@ pub fn Model.new(take job: Job) -> Model {
   }
 
   waits = waits_up_to(job.max_wait_hours)
-  Model { job, cloths, layer_rolls, waits }
+  longest_wait = job.max_wait_hours * 60
+  rests = waits + rests_past(longest_wait, job.room?.longest_rest(longest_wait) else longest_wait)
+  Model { job, cloths, layer_rolls, waits, rests }
 }
 
 // Returns a cut of the whole order for each wait. Every stack has a table to itself.
@@ -110,9 +118,12 @@ pub fn Model.forecast(self, split: Split) -> List<Cut> {
 }
 
 // Returns a cut of this stack for each wait.
-pub fn Model.forecast_stack(self, stack: Stack) -> List<Cut> {
+pub fn Model.forecast_stack(self, stack: Stack) -> List<Cut> { @forecast_rests(stack, @waits.size) }
+
+// Returns a cut of this stack for each of the first `count` rests.
+pub fn Model.forecast_rests(self, stack: Stack, count: Size) -> List<Cut> {
   claim if succeeds {
-    result.size == @waits.size and every cut in result { cut.has_layers(stack.start, stack.end) }
+    result.size == count and every cut in result { cut.has_layers(stack.start, stack.end) }
   }
 
   claim if succeeds {
@@ -137,9 +148,9 @@ pub fn Model.forecast_stack(self, stack: Stack) -> List<Cut> {
   }
 
   var cuts = List<Cut>(), rested = 0
-  for done, minutes in @waits {
+  for done, minutes in @rests[..count] {
     invariant identical(@waited(rolls, done), some(pile))
-    invariant cuts.size == done and rested == if done > 0 { @waits[done - 1] } else { 0 }
+    invariant cuts.size == done and rested == if done > 0 { @rests[done - 1] } else { 0 }
     invariant every cut in cuts { cut.has_layers(stack.start, stack.end) }
     invariant every wait, cut in cuts {
       every level, layer in cut.layers { @has_figures(layer, rolls, wait, level) }
@@ -187,6 +198,19 @@ fn waits_up_to(hours: Hours) -> List<Int> {
   waits
 }
 
+// These are whole steps from 0, even if the longest wait falls between two of them.
+fn rests_past(longest_wait: Int, longest_rest: Int) -> List<Int> {
+  claim every minutes in result { longest_wait < minutes <= longest_rest }
+
+  var rests = List<Int>(), minutes = 0
+  while minutes <= longest_rest {
+    if minutes > longest_wait { rests.push(minutes) }
+    minutes += step_after(minutes)
+  }
+
+  rests
+}
+
 // Fabric moves more and more slowly, so the steps get longer.
 table step_after(minutes: Int) -> Int {
   0..=59        => 5
@@ -199,7 +223,7 @@ table step_after(minutes: Int) -> Int {
 
 // The rest of this file says, for the claims, what a forecast's figures have to be. A stack is
 // described by `rolls`, which has the roll of each layer from the bottom up, and `wait` is an index
-// into the model's waits. A result is none if the simulation gives no answer.
+// into the model's rests. A result is none if the simulation gives no answer.
 
 // Each layer of the stack has the figures of its own level, in a stack of those layers' own rolls.
 pub spec fn Model.has_stack(self, cut: Cut, wait: Int, stack: Stack) -> Bool {
@@ -247,13 +271,13 @@ fn measured_draw_in(pile: Spread, level: Size) -> Millimeters? {
   rounded_outward(pile.draw_in(level))
 }
 
-// The stack once the first `count` of the waits have gone by.
+// The stack once the first `count` of the rests have gone by.
 spec fn Model.waited(self, rolls: [Size], count: Int) -> Spread? {
   claim if result is some(pile) { @is_made_of(pile, rolls) }
 
-  if not (0 < count <= @waits.size) { return @laid(rolls) }
+  if not (0 < count <= @rests.size) { return @laid(rolls) }
   before = try @waited(rolls, count - 1)
-  before.after_resting(F64(@waits[count - 1] - if count > 1 { @waits[count - 2] } else { 0 }))
+  before.after_resting(F64(@rests[count - 1] - if count > 1 { @rests[count - 2] } else { 0 }))
 }
 
 // The stack just as its top layer is let go.

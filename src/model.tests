@@ -1,5 +1,5 @@
 import ./job as jobs { Meters }
-import ./samples { jersey_test, job_json, roll_json, stable_test }
+import ./samples { jersey_test, job_json, roll_json, stable_test, with_days_off, with_room }
 import ./split as splits
 
 fn model_of(rolls: [Text]) -> Model { Model(jobs.read(job_json(rolls))) }
@@ -138,4 +138,29 @@ test "a roll may be stretched to nearly twice its length, but no more" {
   expect Model(job) succeeds
   job.spreading_tension_n_per_m = 337.0
   expect Model(job) fails :overstretched("navy")
+}
+
+fn hours_past(from: Int, to: Int) -> List<Int> {
+  rests_past(from * 60, to * 60).map(minutes => minutes / 60)
+}
+
+test "rests past the longest wait go by whole steps, wherever that wait falls" {
+  expect hours_past(45, 59) == [46, 47, 48, 52, 56]
+  expect hours_past(50, 60) == [52, 56, 60]
+  expect hours_past(163, 239) == [164, 168, 192, 216]
+  expect hours_past(170, 218) == [192, 216]
+  expect hours_past(48, 48).is_empty()
+}
+
+test "a rest past the longest wait has the figures that it would have as a wait" {
+  source = with_room(job_json([roll_json("navy", 2)]))
+  (weekend, patient) = (
+    Model(jobs.read(with_days_off(source, "[2, 3]"))),
+    Model(jobs.read(source.replace(`"max_wait_hours": 12`, `"max_wait_hours": 60`))),
+  )
+
+  stack = Stack { start: 0, end: 2 }
+  expect weekend.forecast_rests(stack, weekend.rests.size) == patient.forecast_stack(stack)
+  expect weekend.forecast_stack(stack) == Model(jobs.read(source)).forecast_stack(stack)
+  expect patient.rests == patient.waits
 }

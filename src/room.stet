@@ -47,9 +47,11 @@ pub fn Room.first_minute(self) -> Int { (@start else @opens).minute }
 pub fn day_of(minute: Int) -> Int { minute / minutes_per_day + 1 }
 
 // The midnight from which every day is a working day.
-pub fn Room.end_of_days_off(self) -> Int {
-  days = @days_off else return 0
-  (days.keys().max() else 0) * minutes_per_day
+pub fn Room.end_of_days_off(self) -> Int { (@days_off?.keys().max() else 0) * minutes_per_day }
+
+// No stack can rest for longer than this, whenever it's spread.
+pub fn Room.longest_rest(self, longest_wait: Int) -> Int {
+  longest_wait + (@days_off?.size else 0) * minutes_per_day
 }
 
 fn Room.is_off(self, day: Int) -> Bool {
