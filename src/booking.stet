@@ -3,8 +3,9 @@
 // Times are in minutes from the midnight at which day 1 begins.
 import ./room { Room, minutes_per_day }
 
-// What a stack asks of the room. `need` is its shortest rest.
-pub data Task { spread_minutes: Size, need: Int }
+// What a stack asks of the room. `need` is its shortest rest, and `long_rests` are the rising rests
+// past the longest wait that wouldn't spoil it.
+pub data Task { spread_minutes: Size, need: Int, long_rests: List<Int> = [] }
 
 // Tables are counted from 0.
 pub data Booking { table: Size, spread_start: Int, spread_end: Int, cut_start: Int, cut_end: Int }

@@ -3,22 +3,27 @@ import parallel
 import ./booking { Task }
 import ./job { Minutes }
 import ./model { Model }
-import ./plan
+import ./plan { Readiness }
 import ./split { Split, Stack }
 
-// A stack's need depends only on the rolls that its layers come from, so each kind is simulated
-// once. The need is none if no wait is safe.
-pub type Needs { by_rolls: Map<List<Size>, Int?> }
+// When a stack is ready depends only on the rolls that its layers come from, so each kind is
+// simulated once.
+pub type Needs { by_rolls: Map<List<Size>, Readiness> }
 
-pub spec fn Needs.are_for(self, model: Model) -> Bool {
-  every rolls, need in @by_rolls { plan.is_need(model, rolls, need) }
+spec fn is_readiness(model: Model, rolls: [Size], ready: Readiness) -> Bool {
+  plan.is_need(model, rolls, ready.need) and plan.are_long_rests(model, rolls, ready.long_rests)
 }
 
-// Each task has its own stack's spreading time and need. Only a safe split has such tasks.
+pub spec fn Needs.are_for(self, model: Model) -> Bool {
+  every rolls, ready in @by_rolls { is_readiness(model, rolls, ready) }
+}
+
+// Each task has its own stack's spreading time and rests. Only a safe split has such tasks.
 pub spec fn are_tasks_of(model: Model, split: Split, tasks: [Task]) -> Bool {
   tasks.size == split.stacks.size and every index, stack in split.stacks {
     tasks[index].spread_minutes == known_spreading(stack, model.job.minutes_per_layer)
       and plan.is_need(model, model.rolls_in(stack), tasks[index].need)
+      and plan.are_long_rests(model, model.rolls_in(stack), tasks[index].long_rests)
   }
 }
 
@@ -38,12 +43,12 @@ pub fn Needs.new(model: Model, splits: [Split]) -> Needs {
     }
   }
 
-  found = parallel.map(kinds, stack => plan.need_of(model, stack))
-  prove every index, stack in kinds { plan.is_need(model, model.rolls_in(stack), found[index]) }
+  found = parallel.map(kinds, stack => plan.readiness_of(model, stack))
+  prove every index, stack in kinds { is_readiness(model, model.rolls_in(stack), found[index]) }
 
-  var by_rolls = Map<List<Size>, Int?>()
+  var by_rolls = Map<List<Size>, Readiness>()
   for index, stack in kinds {
-    invariant every rolls, need in by_rolls { plan.is_need(model, rolls, need) }
+    invariant every rolls, ready in by_rolls { is_readiness(model, rolls, ready) }
 
     by_rolls[model.layer_rolls[stack.start..stack.end]] = found[index]
   }
@@ -51,8 +56,8 @@ pub fn Needs.new(model: Model, splits: [Split]) -> Needs {
   Needs { by_rolls }
 }
 
-pub fn Needs.of(self, model: Model, stack: Stack) -> Int? {
-  claim if @are_for(model) { plan.is_need(model, model.rolls_in(stack), result) }
+pub fn Needs.of(self, model: Model, stack: Stack) -> read Readiness {
+  claim if @are_for(model) { is_readiness(model, model.rolls_in(stack), result) }
 
   @by_rolls.get(model.layer_rolls[stack.start..stack.end]) else panic("its kind was simulated")
 }
@@ -74,11 +79,13 @@ pub fn Needs.tasks(self, model: Model, split: Split) -> List<Task>? {
     invariant every index, task in tasks {
       if @are_for(model) {
         plan.is_need(model, model.rolls_in(split.stacks[index]), task.need)
+          and plan.are_long_rests(model, model.rolls_in(split.stacks[index]), task.long_rests)
       }
     }
 
     spread_minutes = spreading_minutes(stack.height(), model.job.minutes_per_layer)
-    tasks.push(Task { spread_minutes, need: try @of(model, stack) })
+    ready = @of(model, stack)
+    tasks.push(Task { spread_minutes, need: try ready.need, long_rests: ready.long_rests })
   }
 
   tasks

@@ -1,5 +1,5 @@
 import ./job as jobs
-import ./samples { job_json, roll_json, stable_test }
+import ./samples { creeping_job, job_json, roll_json, stable_test, with_days_off, with_room }
 import ./split { evenly }
 
 test "spreading is rounded up to a whole minute, but not by a float's error" {
@@ -34,4 +34,20 @@ test "each stack has its own need, and a split with a stack that has none isn't 
     Task { spread_minutes: 5, need: 5 },
   ]
   expect needs.tasks(model, together) is none
+}
+
+fn only_task(source: Str) -> Task {
+  (model, split) = (Model(jobs.read(source)), evenly([1], 1))
+  some([task]) = Needs(model, [split]).tasks(model, split) else panic("it's one safe stack")
+  task
+}
+
+test "days off leave a need as it is, and add the longer rests that don't spoil the stack" {
+  (tolerance, last_safe_hour) = each(("4", 12), ("5", 24), ("6", 36))
+  source = with_room(creeping_job(tolerance))
+  expect only_task(source).long_rests.is_empty()
+  expect only_task(with_days_off(source, "[2]")) == Task {
+    ..only_task(source),
+    long_rests: List.filled_by(last_safe_hour - 12, at => (13 + at) * 60),
+  }
 }

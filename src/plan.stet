@@ -7,6 +7,11 @@ import ./split as splits { Split, Stack }
 // with the fewest stacks.
 pub data Plan { split: Split, cuts: List<Cut>, ready: Size? }
 
+// When a stack may be cut. `need` is the shortest wait from which it's within tolerance, if there
+// is one. That says nothing of the rests past the longest wait, since a piece can leave its
+// tolerance again, so `long_rests` has those after which it's within tolerance.
+pub data Readiness { need: Int?, long_rests: List<Int> }
+
 // The cut to recommend, or else the one after the longest wait.
 pub fn Plan.shown_cut(self) -> read Cut {
   claim if @ready is some(ready) { result == @cuts[ready] } else { @cuts.last() == result }
@@ -45,6 +50,18 @@ pub spec fn is_need(model: Model, rolls: [Size], need: Int?) -> Bool {
   (if need is some(shortest) { model.waits.has(shortest) }) and every minutes in model.waits {
     is_safe_stack(model, rolls, minutes) == (need is some(least) and least <= minutes)
   }
+}
+
+// These are just the rests past the longest wait after which the stack is within tolerance.
+pub spec fn are_long_rests(model: Model, rolls: [Size], long_rests: [Int]) -> Bool {
+  long_rests == safe_long_rests(model, rolls, model.rests.size)
+}
+
+// Those that are among the first `count` of the model's rests.
+spec fn safe_long_rests(model: Model, rolls: [Size], count: Int) -> [Int] {
+  if not (model.waits.size < count <= model.rests.size) { return [] }
+  shorter = safe_long_rests(model, rolls, count - 1)
+  if stack_holds(model, rolls, count - 1) { shorter + [model.rests[count - 1]] } else { shorter }
 }
 
 spec fn split_holds(model: Model, split: Split, wait: Int) -> Bool {
@@ -174,18 +191,26 @@ pub fn last_cut(model: Model, stack: Stack) -> Cut {
   model.forecast_stack(stack).last() else panic("there's at least one wait")
 }
 
-// The shortest wait from which this stack is within tolerance, if there is one.
-pub fn need_of(model: Model, stack: Stack) -> Int? {
+pub fn readiness_of(model: Model, stack: Stack) -> Readiness {
   require stack.start <= stack.end <= model.layer_rolls.size
 
-  claim if succeeds { is_need(model, model.rolls_in(stack), result) }
+  claim if succeeds { is_need(model, model.rolls_in(stack), result.need) }
+  claim if succeeds {
+    are_long_rests(model, model.rolls_in(stack), result.long_rests)
+  }
 
-  cuts = model.forecast_stack(stack)
+  cuts = model.forecast_rests(stack, model.rests.size)
   prove every wait, cut in cuts {
     is_within_tolerance(model.job, cut) == stack_holds(model, model.rolls_in(stack), wait)
   }
 
-  model.waits[try first_lasting(model.job, cuts)]
+  var long_rests = List<Int>()
+  for index in model.waits.size..model.rests.size {
+    if holds_size(model.job, cuts[index]) { long_rests.push(model.rests[index]) }
+  }
+
+  need = first_lasting(model.job, cuts[..model.waits.size]).map(ready => model.waits[ready])
+  Readiness { need, long_rests }
 }
 
 // The first cut that holds its size, as all the later ones do. A piece can come within tolerance

@@ -46,3 +46,10 @@ pub fn any_days_off(edit rng: random.Rng) -> Set<Day> {
   for _ in 0..rng.between(1, 4) { _ = days.add(rng.between(1, 7)) }
   days
 }
+
+// The end of this layer creeps in from under the front. So the front is off by 2.8 mm after 4 h,
+// but by 4.0 after the longest wait of 12 h, 5.0 after 24 h, 5.5 after 48 h and 5.6 after 64 h.
+pub fn creeping_job(tolerance_mm: Str) -> Text {
+  job_json([roll_json("navy", 1)])
+    .replace(`"start_m": 0.2`, "\"tolerance_mm\": {tolerance_mm}, \"start_m\": 0.05")
+}

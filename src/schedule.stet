@@ -163,7 +163,7 @@ fn splits_by_wait(model: Model, known: Needs) -> List<Split> {
 fn longest_need(model: Model, known: Needs, split: Split, start: Size) -> Int? {
   var longest = 0
   for stack in split.stacks {
-    need = try known.of(model, Stack { start: start + stack.start, end: start + stack.end })
+    need = try known.of(model, Stack { start: start + stack.start, end: start + stack.end }).need
     longest = max(longest, need)
   }
 
