@@ -50,7 +50,8 @@ pub spec fn Booking.serves(self, task: Task, waits: [Int]) -> Bool {
 }
 
 // Books the tasks in order, each as early as it can be, with a rest that's one of the rising
-// `waits`. Returns none if one of them can never fit the room's hours.
+// `waits`, or a long rest that the days off allow. Returns none if one of them can never fit the
+// room's hours.
 pub fn book(room: Room, waits: [Int], tasks: [Task]) -> List<Booking>? {
   require every wait in waits { wait > 0 }
 
@@ -110,9 +111,13 @@ fn earliest(room: Room, waits: [Int], task: Task, spreader_free: Int, cut_ends: 
   too_late =
     max(max(spreader_free, cut_ends.max() else 0), room.end_of_days_off()) + minutes_per_day
 
+  // Long rests are left out if there aren't enough days off to come, since trying them is slow.
+  longest_wait = waits.last() else panic("there's at least one wait")
+  reach = longest_wait + room.days_off_between(spreader_free, too_late) * minutes_per_day
+  rests = waits.filter(wait => wait >= task.need) + task.long_rests.filter(rest => rest <= reach)
+
   // For each rest, the earliest start that hasn't been ruled out. The soonest of those is tried
   // next, and of two that are equal, the one with the shorter rest.
-  rests = waits.filter(wait => wait >= task.need)
   var starts = List.filled(rests.size, max(spreader_free, table_free))
   loop {
     invariant every start in starts { start >= spreader_free and start >= table_free }
@@ -123,8 +128,12 @@ fn earliest(room: Room, waits: [Int], task: Task, spreader_free: Int, cut_ends: 
 
     spread_end = spread_start + task.spread_minutes
     cut_start = spread_end + rests[soonest]
-    delay =
+    var delay =
       max(room.delay_for(spread_start, task.spread_minutes), cut_delay(room, cut_ends, cut_start))
+    if delay == 0 {
+      delay = rest_delay(room, longest_wait, spread_end, cut_start)
+    }
+
     if delay == 0 {
       table = cut_ends.find_where(end => end <= spread_start) else cut_ends.size
       cut_end = cut_start + room.cut_minutes
@@ -139,4 +148,12 @@ fn earliest(room: Room, waits: [Int], task: Task, spreader_free: Int, cut_ends: 
 fn cut_delay(room: Room, cut_ends: [Int], start: Int) -> Int {
   clash = cut_ends.first_where(end => start < end < start + 2 * room.cut_minutes)
   if clash is some(end) { end - start } else { room.delay_for(start, room.cut_minutes) }
+}
+
+// This is 0 if a stack may rest from `start` to `end`. Otherwise the rest can't take in another day
+// off until it ends on a later day.
+fn rest_delay(room: Room, longest_wait: Int, start: Int, end: Int) -> Int {
+  overrun = end - start - longest_wait
+  if overrun <= room.days_off_between(start, end) * minutes_per_day { return 0 }
+  minutes_per_day - end % minutes_per_day
 }

@@ -50,6 +50,34 @@ test "if day 1 is off, work begins when the room next opens, whatever the start"
     == [(0, last * 1440 + 480, last * 1440 + 495)]
 }
 
+// When a stack that needs 15 h is spread and cut, in hours, if the longest wait is 24 h.
+fn with_long_rests(room: Str, days_off: Str, hours: [Int]) -> (Int, Int)? {
+  task = Task { spread_minutes: 60, need: 900, long_rests: hours.map(rest => rest * 60) }
+  [only] = try book(json.decode<Room>(with_days_off(room, days_off)), sample_waits, [task]) else {
+    panic("there's one task")
+  }
+
+  (only.spread_start / 60, only.cut_start / 60)
+}
+
+test "a rest may run past the longest wait by 24 h for each day off within it, and no more" {
+  expect with_long_rests(day_room, "[2, 3]", [72]) == (8, 81)
+  expect with_long_rests(day_room, "[2, 3]", [73]) == (80, 105)
+
+  // Day 9 is off too, but isn't within the rest.
+  expect with_long_rests(day_room, "[2, 9]", [48]) == (8, 57)
+  expect with_long_rests(day_room, "[2, 9]", [49]) == (56, 81)
+}
+
+test "a stack that only a long rest fits waits for the day off, however far away that is" {
+  day = each(2, 5, 366)
+  room = json.decode<Room>(with_days_off(day_room.replace("17:00", "09:00"), "[{day}]"))
+  task = Task { spread_minutes: 10, need: 900, long_rests: [2880] }
+  expect book(room, [900, 1500], [task]) is some([only])
+    and (only.spread_start, only.rest()) == ((day - 2) * 1440 + 480, 2880)
+  expect book(room, [900, 1500], [task, task, task]) is none
+}
+
 fn any_room(edit rng: random.Rng) -> Room {
   opens = if rng.below(4) == 0 { 0 } else { rng.between(0, 900) }
   closes = if rng.below(4) == 0 { 1439 } else { opens + rng.between(1, 539) }
@@ -69,7 +97,9 @@ test "the bookings are those that trying every minute, table and rest gives" (se
   room = any_room(edit rng)
   waits: List<Int> = [5, 10, 45, 240, 720, 1020, 1440, 2000][..rng.between(1, 8)]
   for _ in 0..rng.between(1, 8) {
-    tasks.push(Task { spread_minutes: rng.between(1, 60), need: waits[rng.below(waits.size)] })
+    long_rests = [2040, 2400, 2880, 3300, 3840, 4320, 5760].filter(_ => rng.below(3) > 0)
+    need = waits[rng.below(waits.size)]
+    tasks.push(Task { spread_minutes: rng.between(1, 60), need, long_rests })
   }
 
   expect book(room, waits, tasks) == booked_by_hand(room, waits, tasks)

@@ -24,18 +24,28 @@ fn is_allowed(room: Room, booked: [Booking], next: Booking) -> Bool {
     })
 }
 
+// The day's hours are checked elsewhere, so neither end of the rest is on a day off.
+fn may_rest(room: Room, waits: [Int], task: Task, next: Booking) -> Bool {
+  rest = next.cut_start - next.spread_end
+  if waits.has(rest) { return rest >= task.need }
+
+  off = days_off(room).count(day => next.spread_end <= (day - 1) * 1440 < next.cut_start)
+  rest <= waits[waits.size - 1] + 24 * 60 * off
+}
+
 // Tries every minute, table and rest, until three days after the last cut and the last day off.
 fn first_allowed(room: Room, waits: [Int], booked: [Booking], task: Task) -> Booking? {
   from = booked.last()?.spread_end else (room.start else room.opens).minute
+  rests = waits + task.long_rests
   ends = booked.map(other => other.cut_end) + days_off(room).map(day => day * 1440)
   for spread_start in from..(ends.max() else 0) + 3 * 1440 {
     spread_end = spread_start + task.spread_minutes
     for table in 0..room.tables {
-      for wait in waits {
+      for wait in rests {
         cut_start = spread_end + wait
         cut_end = cut_start + room.cut_minutes
         next = Booking { table, spread_start, spread_end, cut_start, cut_end }
-        if wait >= task.need and is_allowed(room, booked, next) { return next }
+        if is_allowed(room, booked, next) and may_rest(room, waits, task, next) { return next }
       }
     }
   }

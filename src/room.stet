@@ -54,6 +54,12 @@ pub fn Room.longest_rest(self, longest_wait: Int) -> Int {
   longest_wait + (@days_off?.size else 0) * minutes_per_day
 }
 
+// How many days off come after the day of `start`, and before the day of `end`.
+pub fn Room.days_off_between(self, start: Int, end: Int) -> Int {
+  days = @days_off else return 0
+  days.count(day => day_of(start) < day < day_of(end))
+}
+
 fn Room.is_off(self, day: Int) -> Bool {
   @days_off is some(days) and Day.of(day) is some(listed) and days.has(listed)
 }

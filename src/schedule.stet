@@ -16,8 +16,8 @@ pub type Outcome = booked(Schedule) | none_fits | none_safe
 // What cutting each stack after its own rest gives.
 pub fn Schedule.cuts(self, model: Model) -> List<Cut> {
   parallel.filled_by(@bookings.size, index => {
-    wait = model.waits.find(@bookings[index].rest()) else panic("a rest is a wait that's tried")
-    model.forecast_stack(@split.stacks[index])[wait]
+    rest = model.rests.find(@bookings[index].rest()) else panic("it's a rest that's tried")
+    model.forecast_rests(@split.stacks[index], rest + 1)[rest]
   })
 }
 
