@@ -40,6 +40,7 @@ fn first_allowed(room: Room, waits: [Int], booked: [Booking], task: Task) -> Boo
   ends = booked.map(other => other.cut_end) + days_off(room).map(day => day * 1440)
   for spread_start in from..(ends.max() else 0) + 3 * 1440 {
     spread_end = spread_start + task.spread_minutes
+    if not is_open(room, spread_start, spread_end) { continue }
     for table in 0..room.tables {
       for wait in rests {
         cut_start = spread_end + wait

@@ -6,7 +6,9 @@ import server/scenarios { CommandResult, run_command }
 import ./job { Job, Meters, Millimeters, Piece, Reading, RecoveryTest, Roll }
 import ./recovery
 import ./room { ClockTime, Room }
-import ./samples { creeping_job, job_json, roll_json, stable_test, with_days_off, with_room }
+import ./samples {
+  any_days_off, creeping_job, job_json, roll_json, stable_test, with_days_off, with_room,
+}
 import ./spread { Cloth, Setup, Spread }
 
 fn with_job(source: Str, scene: fn()) {
@@ -637,6 +639,19 @@ fn occupy(edit taken: Set<(Text, Int)>, what: Str, span: (Int, Int)) {
   for minute in span.0..span.1 { expect taken.add((Text(what), minute)) }
 }
 
+// The steps are those of the notes, since other steps would give slightly different figures.
+fn rest_by_hand(edit pile: Spread, rest: Int) {
+  var rested = 0
+  for (step, last_hour) in [(5, 1), (15, 4), (30, 12), (60, 48), (240, 168)] {
+    while rested < min(rest, last_hour * 60) {
+      pile.rest(F64(step))
+      rested += step
+    }
+  }
+
+  expect rested == rest
+}
+
 fn expect_schedule_holds(entered: Job, room: Room) {
   outcome = run_command("--schedule --csv -", input: json.encode(entered))
   expect outcome.exit_code == 0
@@ -653,11 +668,12 @@ fn expect_schedule_holds(entered: Job, room: Room) {
     occupy(edit taken, "table {line.table}", (line.spread.0, line.cut.1))
     for (from, until) in [line.spread, line.cut] {
       expect room.opens.minute <= from % 1440 < until % 1440 <= room.closes.minute
+      expect not (room.days_off?.any(day => day == from / 1440 + 1) else false)
     }
 
     var pile = laid_by_hand(entered, line.rolls)
     rest = line.cut.0 - line.spread.1
-    for _ in 0..rest / 5 { pile.rest(5.0) }
+    rest_by_hand(edit pile, rest)
 
     printed = rows.filter(row => row.stack == index + 1)
     expect printed.size == 2 * line.rolls.size and printed.all(row => row.wait_minutes == rest)
@@ -668,12 +684,9 @@ fn expect_schedule_holds(entered: Job, room: Room) {
   }
 }
 
-test "following the printed schedule spoils nothing and books nothing twice" (seed: u32)
-    with scenarios {
-  set_time_limit(120s)
+// The pieces are moved clear of the ends and given room to shrink, so that there's a schedule.
+fn any_job_with_room(seed: u32) -> (Job, Room) {
   var entered = any_job(seed), rng = random.new(seed)
-
-  // The pieces are moved clear of the ends and given room to shrink, so that there's a schedule.
   entered.table_length_m += 0.4
   entered.tolerance_mm = Millimeters.units(rng.between(80, 120))
   for edit piece in entered.pieces {
@@ -689,5 +702,24 @@ test "following the printed schedule spoils nothing and books nothing twice" (se
   }
 
   entered.room = room
+  (entered, room)
+}
+
+test "following the printed schedule spoils nothing and books nothing twice" (seed: u32)
+    with scenarios {
+  set_time_limit(120s)
+  (entered, room) = any_job_with_room(seed)
+  with_job("", () => expect_schedule_holds(entered, room))
+}
+
+test "nor does it with days off, on which nobody works" (seed: u32) with scenarios {
+  set_time_limit(120s)
+  var (entered, room) = any_job_with_room(seed)
+  var rng = random.new(seed)
+  room.days_off = any_days_off(edit rng)
+  entered.room = room
+
+  // This is long enough for a stack to be cut on the morning after a day off.
+  entered.max_wait_hours = 24
   with_job("", () => expect_schedule_holds(entered, room))
 }

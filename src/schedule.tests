@@ -1,8 +1,8 @@
 import random
 import ./diary { booked_by_hand }
-import ./job as jobs { Job, Millimeters }
+import ./job as jobs { Job, Meters, Millimeters }
 import ./room { ClockTime }
-import ./samples { job_json, roll_json, stable_test, with_room }
+import ./samples { any_days_off, job_json, roll_json, stable_test, with_room }
 
 fn outcome_of(job: Job) -> Outcome { choose(Model(job), job.room else panic("it has a room")) }
 fn Schedule.heights(self) -> List<Int> { @split.stacks.map(stack => stack.height()) }
@@ -51,6 +51,17 @@ fn plain_need(model: Model, stack: Stack) -> Int? {
   }
 
   need
+}
+
+// Simulates the stack for a supervisor who'd wait a day longer for each day off.
+fn plain_long_rests(job: Job, room: Room, stack: Stack) -> List<Int> {
+  hours = job.max_wait_hours + 24 * (room.days_off?.size else 0)
+  Model(Job { ..job, max_wait_hours: hours }).forecast_stack(stack).filter_map(cut => {
+    step = if cut.minutes <= 2 * 1440 { 60 } else if cut.minutes <= 7 * 1440 { 240 } else { 1440 }
+    is_good = cut.layers.all(layer => layer.shrinkage.all(mm => mm.abs() <= job.tolerance_mm))
+    is_long = cut.minutes > job.max_wait_hours * 60 and cut.minutes % step == 0
+    if is_long and is_good { cut.minutes } else { none }
+  })
 }
 
 // The needs of stacks of these heights, from the order's layer `first` on.
@@ -103,12 +114,13 @@ fn plain_outcome(model: Model, room: Room) -> Outcome {
   for heights in plain_splits(model, all) {
     rests = plain_needs(all, 0, heights) else continue
     is_any_safe = true
+    split = splits.evenly(heights.map(height => Size(height)), model.job.max_stack_layers)
     tasks = List.filled_by(heights.size, at => {
-      Task { spread_minutes: (heights[at] * halves + 1) / 2, need: rests[at] }
+      long_rests = plain_long_rests(model.job, room, split.stacks[at])
+      Task { spread_minutes: (heights[at] * halves + 1) / 2, need: rests[at], long_rests }
     })
 
     bookings = booked_by_hand(room, model.waits, tasks) else continue
-    split = splits.evenly(heights.map(height => Size(height)), model.job.max_stack_layers)
     booked.push(Schedule { split, tasks, bookings })
   }
 
@@ -120,9 +132,7 @@ fn plain_outcome(model: Model, room: Room) -> Outcome {
   :booked(best)
 }
 
-test "the schedule is the one that a plain reading of the rules gives" {
-  set_time_limit(120s)
-  var rng = random.new(u32(each(0..40)))
+fn any_order(edit rng: random.Rng) -> (Job, Room) {
   navy = roll_json("navy", rng.between(1, 3))
   gray = roll_json("gray", rng.between(1, 4), stable_test)
 
@@ -140,6 +150,34 @@ test "the schedule is the one that a plain reading of the rules gives" {
     start: ClockTime { minute: rng.between(480, closes - 1) },
   }
 
+  (job, room)
+}
+
+test "the schedule is the one that a plain reading of the rules gives" {
+  set_time_limit(120s)
+  var rng = random.new(u32(each(0..40)))
+  (job, room) = any_order(edit rng)
   model = Model(job)
   expect choose(model, room) == plain_outcome(model, room)
+}
+
+// Two lists of long rests may differ in those that could never be booked.
+fn without_long_rests(take outcome: Outcome) -> Outcome {
+  :booked(chosen) = outcome else return outcome
+  :booked(Schedule { ..chosen, tasks: chosen.tasks.map(task => Task { ..task, long_rests: [] }) })
+}
+
+test "so is the schedule with days off" {
+  set_time_limit(120s)
+  var rng = random.new(u32(each(0..60)))
+  var (job, room) = any_order(edit rng)
+  room.days_off = any_days_off(edit rng)
+  job.room = room
+  job.max_wait_hours = rng.between(4, 30)
+
+  // Some stacks spoil if they lie too long, as their ends creep in from under this piece.
+  job.pieces[0].start_m = Meters.units(rng.between(46, 56))
+
+  model = Model(job)
+  expect without_long_rests(choose(model, room)) == without_long_rests(plain_outcome(model, room))
 }
