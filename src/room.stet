@@ -49,9 +49,20 @@ pub fn day_of(minute: Int) -> Int { minute / minutes_per_day + 1 }
 // The midnight from which every day is a working day.
 pub fn Room.end_of_days_off(self) -> Int { (@days_off?.keys().max() else 0) * minutes_per_day }
 
-// No stack can rest for longer than this, whenever it's spread.
+// No stack can rest for longer than this, whenever it's spread. A rest can take in two days off
+// only if the working days between them don't use up the longest wait.
 pub fn Room.longest_rest(self, longest_wait: Int) -> Int {
-  longest_wait + (@days_off?.size else 0) * minutes_per_day
+  days = @days_off?.keys().sorted() else []
+  var most_off = 0
+  for first in 0..days.size {
+    for last in first..days.size {
+      off = last - first + 1
+      working = days[last] - days[first] + 1 - off
+      if working * minutes_per_day < longest_wait { most_off = max(most_off, off) }
+    }
+  }
+
+  longest_wait + most_off * minutes_per_day
 }
 
 // How many days off come after the day of `start`, and before the day of `end`.

@@ -65,6 +65,19 @@ expect_exit 0 "$PROGRAM" --schedule --csv job.json
 expect_text err 'Schedule: '
 expect_full_order
 
+# An order of 100,000 layers, with a year of weekends off, and then with every day off but the first.
+write_job 50000 1 2 7
+mv job.json plain.json
+for days_off in "$(seq -s, 2 7 366),$(seq -s, 3 7 366)" "$(seq -s, 2 366)"; do
+  sed "s/\"opens\"/\"days_off\": [$days_off], &/" plain.json > job.json
+  expect_exit 0 "$PROGRAM" --schedule job.json
+  expect_text out 'Schedule: '
+  if grep -E "(Spread|cut) day ($(echo "$days_off" | tr , '|')) " out; then
+    echo "work is booked on a day off"
+    exit 1
+  fi
+done
+
 write_job 3 2 6 0.1
 expect_exit 1 "$PROGRAM" job.json
 expect_text out 'No stack height'
