@@ -60,7 +60,7 @@ fn remarks(model: Model, chosen: Plan) -> List<Text> {
 
 pub fn duration(minutes: Int) -> Text {
   claim if 0 <= minutes < 60 { result == "{minutes} min" }
-  claim every hours in 1..=10_000 {
+  claim every hours in 1..=10_000 + 366 * 24 {
     every rest in 0..60 {
       if minutes == 60 * hours + rest {
         result == if rest == 0 { "{hours} h" } else { "{hours} h {rest} min" }

@@ -20,8 +20,8 @@ pub fn finish(bookings: [Booking]) -> Int {
   bookings.map(booking => booking.cut_end).max() else 0
 }
 
-// The booking is on one of the room's tables, and nobody works before the start or while it's
-// closed.
+// The booking is on one of the room's tables, and nobody works before the start, while it's closed
+// or on a day off.
 spec fn Booking.fits(self, room: Room) -> Bool {
   @table < room.tables
     and (room.start else room.opens).minute <= @spread_start <= @spread_end <= @cut_start
@@ -45,8 +45,13 @@ pub spec fn is_workable(room: Room, bookings: [Booking]) -> Bool {
 
 pub spec fn Booking.serves(self, task: Task, waits: [Int]) -> Bool {
   @spread_end - @spread_start == task.spread_minutes
-    and waits.has(@cut_start - @spread_end)
-    and @cut_start - @spread_end >= task.need
+    and (waits.has(@cut_start - @spread_end) and @cut_start - @spread_end >= task.need
+      or task.long_rests.has(@cut_start - @spread_end))
+}
+
+// The rest runs past the longest wait by no more than 24 h for each day off within it.
+pub spec fn Booking.is_cut_in_time(self, room: Room, longest_wait: Int) -> Bool {
+  @cut_start - @spread_end <= longest_wait + 1440 * room.whole_days_off(@spread_end, @cut_start)
 }
 
 // Books the tasks in order, each as early as it can be, with a rest that's one of the rising
@@ -58,6 +63,10 @@ pub fn book(room: Room, waits: [Int], tasks: [Task]) -> List<Booking>? {
   claim if result is some(booked) { is_workable(room, booked) }
   claim if result is some(booked) {
     booked.size == tasks.size and every index, task in tasks { booked[index].serves(task, waits) }
+  }
+
+  claim if result is some(booked) and waits.last() is some(longest) {
+    every made in booked { made.is_cut_in_time(room, longest) }
   }
 
   var bookings = List<Booking>(), spreader_free = room.first_minute()
@@ -96,6 +105,10 @@ fn earliest(room: Room, waits: [Int], task: Task, spreader_free: Int, cut_ends: 
     found.fits(room) and found.serves(task, waits) and found.spread_start >= spreader_free
   }
 
+  claim if result is some(found) and waits.last() is some(longest) {
+    found.is_cut_in_time(room, longest)
+  }
+
   claim if result is some(found) {
     found.table <= cut_ends.size
       and (found.table == cut_ends.size or cut_ends[found.table] <= found.spread_start)
@@ -114,7 +127,8 @@ fn earliest(room: Room, waits: [Int], task: Task, spreader_free: Int, cut_ends: 
   // Long rests are left out if there aren't enough days off to come, since trying them is slow.
   longest_wait = waits.last() else panic("there's at least one wait")
   reach = longest_wait + room.days_off_between(spreader_free, too_late) * minutes_per_day
-  rests = waits.filter(wait => wait >= task.need) + task.long_rests.filter(rest => rest <= reach)
+  rests = waits.filter(wait => wait >= task.need)
+    + task.long_rests.filter(rest => longest_wait < rest <= reach)
 
   // For each rest, the earliest start that hasn't been ruled out. The soonest of those is tried
   // next, and of two that are equal, the one with the shorter rest.

@@ -33,6 +33,7 @@ pub type Model {
   }
 
   claim rises_to(@waits, @job.max_wait_hours * 60)
+  claim is_rising(@rests)
   claim @waits.size <= @rests.size and every index, minutes in @rests {
     if index < @waits.size { minutes == @waits[index] } else { minutes > @job.max_wait_hours * 60 }
   }
@@ -50,6 +51,12 @@ pub spec fn layers_of(rolls: [Roll]) -> Int { rolls.sum(roll => roll.layers) }
 pub spec fn rises_to(waits: [Int], longest: Int) -> Bool {
   waits.size > 0 and waits[waits.size - 1] == longest and every later in 0..waits.size {
     waits[later] > 0 and every earlier in 0..later { waits[earlier] < waits[later] }
+  }
+}
+
+pub spec fn is_rising(rests: [Int]) -> Bool {
+  every later in 0..rests.size {
+    every earlier in 0..later { rests[earlier] < rests[later] }
   }
 }
 
@@ -200,7 +207,7 @@ fn waits_up_to(hours: Hours) -> List<Int> {
 
 // These are whole steps from 0, even if the longest wait falls between two of them.
 fn rests_past(longest_wait: Int, longest_rest: Int) -> List<Int> {
-  claim every minutes in result { longest_wait < minutes <= longest_rest }
+  claim is_rising(result) and every minutes in result { longest_wait < minutes <= longest_rest }
 
   var rests = List<Int>(), minutes = 0
   while minutes <= longest_rest {

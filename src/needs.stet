@@ -88,6 +88,23 @@ pub fn Needs.tasks(self, model: Model, split: Split) -> List<Task>? {
     tasks.push(Task { spread_minutes, need: try ready.need, long_rests: ready.long_rests })
   }
 
+  prove every others: List<Task> {
+    every index, stack in split.stacks {
+      if @are_for(model) and are_tasks_of(model, split, others) {
+        tasks[index].long_rests == others[index].long_rests
+      }
+    }
+  } by {
+    if @are_for(model) and are_tasks_of(model, split, others) {
+      plan.long_rests_agree(
+        model,
+        model.rolls_in(stack),
+        tasks[index].long_rests,
+        others[index].long_rests,
+      )
+    }
+  }
+
   tasks
 }
 

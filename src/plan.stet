@@ -1,6 +1,6 @@
 // Chooses the stacks and the wait.
 import ./job { Job, Millimeters, Piece }
-import ./model { Cut, CutLayer, Model }
+import ./model { Cut, CutLayer, Model, is_rising }
 import ./split as splits { Split, Stack }
 
 // `ready` is the index of the cut to recommend. If it's none, no split works, and this is the one
@@ -52,16 +52,22 @@ pub spec fn is_need(model: Model, rolls: [Size], need: Int?) -> Bool {
   }
 }
 
-// These are just the rests past the longest wait after which the stack is within tolerance.
-pub spec fn are_long_rests(model: Model, rolls: [Size], long_rests: [Int]) -> Bool {
-  long_rests == safe_long_rests(model, rolls, model.rests.size)
+// The stack is within tolerance after this very rest, which may be past the longest wait.
+pub spec fn holds_after(model: Model, rolls: [Size], minutes: Int) -> Bool {
+  model.rests.has(minutes) and every index, tried in model.rests {
+    if tried == minutes { stack_holds(model, rolls, index) }
+  }
 }
 
-// Those that are among the first `count` of the model's rests.
-spec fn safe_long_rests(model: Model, rolls: [Size], count: Int) -> [Int] {
-  if not (model.waits.size < count <= model.rests.size) { return [] }
-  shorter = safe_long_rests(model, rolls, count - 1)
-  if stack_holds(model, rolls, count - 1) { shorter + [model.rests[count - 1]] } else { shorter }
+// These are just the rests past the longest wait after which the stack is within tolerance.
+pub spec fn are_long_rests(model: Model, rolls: [Size], long_rests: [Int]) -> Bool {
+  is_rising(long_rests)
+    and (every minutes in long_rests {
+      minutes > model.job.max_wait_hours * 60 and holds_after(model, rolls, minutes)
+    })
+    and every index in model.waits.size..model.rests.size {
+      if stack_holds(model, rolls, index) { long_rests.has(model.rests[index]) }
+    }
 }
 
 spec fn split_holds(model: Model, split: Split, wait: Int) -> Bool {
@@ -204,13 +210,34 @@ pub fn readiness_of(model: Model, stack: Stack) -> Readiness {
     is_within_tolerance(model.job, cut) == stack_holds(model, model.rolls_in(stack), wait)
   }
 
-  var long_rests = List<Int>()
-  for index in model.waits.size..model.rests.size {
-    if holds_size(model.job, cuts[index]) { long_rests.push(model.rests[index]) }
-  }
-
+  long_rests = long_rests_among(model, stack, cuts)
   need = first_lasting(model.job, cuts[..model.waits.size]).map(ready => model.waits[ready])
   Readiness { need, long_rests }
+}
+
+// There's a cut of the stack for each of the model's rests.
+fn long_rests_among(model: Model, stack: Stack, cuts: [Cut]) -> List<Int> {
+  proved require cuts.size == model.rests.size and every index, cut in cuts {
+    is_within_tolerance(model.job, cut) == stack_holds(model, model.rolls_in(stack), index)
+  }
+
+  claim are_long_rests(model, model.rolls_in(stack), result)
+
+  var found = List<Int>()
+  for index in model.waits.size..model.rests.size {
+    invariant is_rising(found) and every minutes in found { model.rests[..index].has(minutes) }
+    invariant every earlier in model.waits.size..index {
+      if stack_holds(model, model.rolls_in(stack), earlier) { found.has(model.rests[earlier]) }
+    }
+
+    invariant every minutes in found {
+      minutes > model.job.max_wait_hours * 60 and holds_after(model, model.rolls_in(stack), minutes)
+    }
+
+    if holds_size(model.job, cuts[index]) { found.push(model.rests[index]) }
+  }
+
+  found
 }
 
 // The first cut that holds its size, as all the later ones do. A piece can come within tolerance
@@ -263,4 +290,15 @@ proof fn cut_matches_split(model: Model, split: Split, cut: Cut, wait: Int) {
   prove every layer in 0..split.layer_count {
     any stack in split.stacks { stack.start <= layer < stack.end }
   }
+}
+
+pub proof fn long_rests_agree(model: Model, rolls: [Size], one: [Int], other: [Int]) {
+  require are_long_rests(model, rolls, one), are_long_rests(model, rolls, other)
+
+  claim one == other
+
+  prove every minutes in one { other.has(minutes) }
+  prove every minutes in other { one.has(minutes) }
+
+  same_members_sorted(one, other, (a, b) => a < b)
 }

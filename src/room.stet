@@ -67,8 +67,16 @@ pub fn Room.longest_rest(self, longest_wait: Int) -> Int {
 
 // How many days off come after the day of `start`, and before the day of `end`.
 pub fn Room.days_off_between(self, start: Int, end: Int) -> Int {
+  claim if start >= 0 and end >= 0 { result == @whole_days_off(start, end) }
+
   days = @days_off else return 0
   days.count(day => day_of(start) < day < day_of(end))
+}
+
+// The days off that lie wholly inside this time.
+pub spec fn Room.whole_days_off(self, start: Int, end: Int) -> Int {
+  days = @days_off else return 0
+  days.count(day => start < (day - 1) * 1440 and day * 1440 <= end)
 }
 
 fn Room.is_off(self, day: Int) -> Bool {
@@ -77,7 +85,11 @@ fn Room.is_off(self, day: Int) -> Bool {
 
 pub spec fn Room.is_open_during(self, start: Int, end: Int) -> Bool {
   midnight = start.floor_div(1440) * 1440
-  midnight + @opens.minute <= start and end <= midnight + @closes.minute
+  midnight + @opens.minute <= start
+    and end <= midnight + @closes.minute
+    and if @days_off is some(days) {
+      every day in days { midnight != (day - 1) * 1440 }
+    }
 }
 
 // This is 0 if work that begins then lies within one working day's opening hours. Otherwise it

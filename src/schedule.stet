@@ -30,12 +30,21 @@ pub spec fn Schedule.is_sound(self, model: Model, room: Room) -> Bool {
     and @bookings.size == @split.stacks.size
     and every index, booked in @bookings {
       booked.serves(@tasks[index], model.waits)
-        and plan.is_safe_stack(
+        and booked.is_cut_in_time(room, model.job.max_wait_hours * 60)
+        and is_safe_rest(
           model,
           model.rolls_in(@split.stacks[index]),
           booked.cut_start - booked.spread_end,
         )
     }
+}
+
+spec fn is_safe_rest(model: Model, rolls: [Size], minutes: Int) -> Bool {
+  if minutes <= model.job.max_wait_hours * 60 {
+    plan.is_safe_stack(model, rolls, minutes)
+  } else {
+    plan.holds_after(model, rolls, minutes)
+  }
 }
 
 // If a split has these tasks then the outcome says that some split is safe, and if they can be
@@ -96,7 +105,20 @@ fn outcome_for(model: Model, room: Room, known: Needs, split: Split) -> Outcome 
 
   tasks = known.tasks(model, split) else return :none_safe
   bookings = booking.book(room, model.waits, tasks) else return :none_fits
+  prove every index, booked in bookings {
+    is_safe_rest(model, model.rolls_in(split.stacks[index]), booked.cut_start - booked.spread_end)
+  } by {
+    served_safely(model, model.rolls_in(split.stacks[index]), tasks[index], booked)
+  }
+
   :booked(Schedule { split, tasks, bookings })
+}
+
+proof fn served_safely(model: Model, rolls: [Size], task: Task, booked: Booking) {
+  require plan.is_need(model, rolls, task.need), plan.are_long_rests(model, rolls, task.long_rests)
+  require booked.serves(task, model.waits)
+
+  claim is_safe_rest(model, rolls, booked.cut_start - booked.spread_end)
 }
 
 fn Outcome.is_better_than(self, other: Outcome) -> Bool {
