@@ -296,9 +296,4 @@ pub proof fn long_rests_agree(model: Model, rolls: [Size], one: [Int], other: [I
   require are_long_rests(model, rolls, one), are_long_rests(model, rolls, other)
 
   claim one == other
-
-  prove every minutes in one { other.has(minutes) }
-  prove every minutes in other { one.has(minutes) }
-
-  same_members_sorted(one, other, (a, b) => a < b)
 }
