@@ -38,9 +38,15 @@ The exit code is 0 with a recommendation or a schedule, 1 if no height and wait 
     Stack 1, table 1: 10 of navy jersey. Spread day 1 08:00 to 08:10, rest 24 h (needs 15 h), cut day 2 08:10 to 08:40.
     Stack 2, table 2: 6 of gray interlock. Spread day 1 08:10 to 08:16, rest 25 min (needs 25 min), cut day 1 08:41 to 09:11.
 
-A rest is always one of the waits that are tried, so it can be longer than the stack needs if the room is closed or the cutter is busy. Any warnings follow the stacks. With `--csv` all of that goes to standard error, and each row has its own stack's rest. If no split is safe, the answer is the one without `--schedule`. NOTES.md has the rules in full.
+A rest goes by the same steps as the waits that are tried, and it can be longer than the stack needs if the room is closed or the cutter is busy. Any warnings follow the stacks. With `--csv` all of that goes to standard error, and each row has its own stack's rest. If no split is safe, the answer is the one without `--schedule`. NOTES.md has the rules in full.
 
-It simulates the stacks of every split, on all of the computer's cores. On four, an order of 200 layers takes 5 to 15 seconds.
+Nobody spreads or cuts on the room's `days_off`, but a stack may lie on its table through them. Its rest may then run past `max_wait_hours` by up to 24 h for each of those days. If day 1 is a Friday, `"days_off": [2, 3]` gives this.
+
+    Stack 1, table 1: 10 of navy jersey. Spread day 1 08:00 to 08:10, rest 72 h (needs 15 h), cut day 4 08:10 to 08:40.
+
+Lying too long can spoil a piece near the table's end, as its layer creeps in from under it. A rest that would do that isn't booked, so such a stack may not be spread until after the weekend.
+
+It simulates the stacks of every split, on all of the computer's cores. On four, an order of 200 layers takes 5 to 15 seconds. Weekends add little to that, but months off in a row can triple it.
 
 ## The job
 Start from [examples/t-shirts.json](examples/t-shirts.json). Tensions are in newtons per meter of the fabric's width: 100 g hung on a swatch 5 cm wide is about 20.
@@ -51,12 +57,12 @@ Start from [examples/t-shirts.json](examples/t-shirts.json). Tensions are in new
 | `spreading_tension_n_per_m` | The tension at which it's laid |
 | `tolerance_mm` | How much a cut piece may shrink or grow |
 | `max_stack_layers` | The highest stack that you can cut |
-| `max_wait_hours` | The longest that you'd wait, 48 by default |
+| `max_wait_hours` | The longest that you'd wait, not counting days off, 48 by default |
 | `minutes_per_layer` | The time from one layer to the next, 1 by default |
 | `table_friction`, `layer_friction` | Coefficients of friction, 0.3 and 0.6 by default. They matter a lot, so measure yours: each is the tangent of the tilt at which a swatch slides |
 | `rolls` | In spreading order, each with `name`, `weight_gsm`, `recovery_tests` and the number of `layers` ordered. Every layer gives one of each piece |
 | `pieces` | Each with `name`, `start_m` from the end of the table, `length_m` along it, and perhaps its own `tolerance_mm` |
-| `room` | Needed only for `--schedule`. It has `tables` and `cut_minutes`, each from 1 to 1000, and the times when it `opens` and `closes`, such as `"08:00"`. Work may begin at `start` on day 1, which is `opens` by default |
+| `room` | Needed only for `--schedule`. It has `tables` and `cut_minutes`, each from 1 to 1000, and the times when it `opens` and `closes`, such as `"08:00"`. Work may begin at `start` on day 1, which is `opens` by default. `days_off` is an optional list of the schedule's day numbers, from 1 to 366, each at most once |
 
 For a **recovery test**, mark two lines on a swatch, along the roll. Mark them at least 500 mm apart, since half a millimeter misread on a short swatch can change the plan. Hold it at a known `tension_n_per_m`, near the spreading tension, until it stops stretching, and measure `stretched_mm` between the marks. Let it lie loose, and take at least three `readings`, from about a minute to as long as you'd wait. `relaxed_mm` is the distance once it has stopped moving. Several tests of one roll are fitted together.
 
@@ -75,8 +81,9 @@ The springs are linear, and the model leaves out width, buckling, humidity and w
 - **Exit code 0 means that a safe wait or a schedule was printed,** and that no output was lost, apart from what the argument parser answers by itself, such as `--help`.
 
 **Proved of a schedule:**
-- **Every ordered layer is cut once, after a safe rest.** It's in exactly one stack, no higher than `max_stack_layers`, and each stack has one booking. In the simulation, all of a stack's pieces are within tolerance after its rest, and after each longer wait that's tried. Its need is the shortest wait of which that's true.
+- **Every ordered layer is cut once, after a safe rest.** It's in exactly one stack, no higher than `max_stack_layers`, and each stack has one booking. In the simulation, all of a stack's pieces are within tolerance after its rest, and after each longer wait that's tried, up to `max_wait_hours`. Its need is the shortest wait of which that's true. A rest past that limit is simulated to its end, and the pieces are within tolerance then too.
 - **Nothing is booked twice, and nobody works while the room is closed.** No two stacks have the spreader, the cutter or a table at once. Each spreading and each cut lies within one day's hours, from `start` on, and each cut takes `cut_minutes`.
+- **Nobody spreads or cuts on a day off,** and no rest runs past `max_wait_hours` by more than 24 h for each day off within it.
 - **The order is finished no later than with the stacks that are recommended without `--schedule`,** or with any other safe split that's tried then, if the program books those the same way. If one of them can be booked, there is a schedule. That each stack is booked as early as the rules allow is only tested.
 
 **Where the proofs stop.** They take the fit, the simulation's steps and the measuring of a piece on its layer as they are, so they show that those get the right inputs and that their answers are used rightly, but not that the physics is right. They cover the waits that are tried, and not the times between them. Of the output, they cover only the advice's first two lines, and that the text made from the chosen schedule is printed whole. They don't show that a valid job is accepted, or that the program comes to an answer.
@@ -86,8 +93,9 @@ The springs are linear, and the model leaves out width, buckling, humidity and w
 - Cuts between two of the later waits. They're within tolerance at the halfway points of eight jobs, but not always: one test has a job that's out by 0.05 mm a minute after its recommended wait.
 - The spacing of the waits, that stacks are even, and which of two splits with as many stacks wins.
 - The report's tables and the CSV. For random jobs, the CSV's pieces and figures, the advice's list of stacks, the wait and the exit code are compared with stacks that the test lays itself.
-- A schedule's other rules: the time that spreading takes, the earliest start, table and cut, the split that's added for each wait, ties, and when none fits. Bookings and choices are compared with slow models of those rules.
+- A schedule's other rules: the time that spreading takes, the earliest start, table and cut, the steps of rests past `max_wait_hours` and that none that's allowed is overlooked, the split that's added for each wait, ties, and when none fits. Bookings and choices are compared with slow models of those rules.
 - A schedule's wording, warnings and CSV. For random jobs, the printed lines are read back, checked minute by minute for clashes, and compared with stacks that the test lays itself.
+- That days off change nothing without `--schedule`, and that an empty list or `null` changes nothing with it.
 - Reading the file and its room, that a blank such as `[{}]` counts as no test, the other refusals, the reasons and warnings, which of the exit codes 1 to 3 a failure gets, and that a refusal prints the rolls' names.
 
 **Checked on every run:** that each step's forces converge. If they don't, the program stops and recommends nothing. No job is known to cause that, so its exit code, 4, isn't tested.
