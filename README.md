@@ -72,29 +72,39 @@ Each layer is a chain of 48 cells, made of springs and dampers that are fitted t
 The springs are linear, and the model leaves out width, buckling, humidity and washing. It hasn't been compared with real fabric.
 
 ## What's proved and what's tested
-**Proved**, whenever the program comes to an answer. The first two are about the advice without `--schedule`:
-- **The wait that's printed is safe.** In the simulation, every piece in every layer is within its tolerance after that wait, and after each longer one that's tried, up to `max_wait_hours`. That's true of no shorter wait that's tried. The advice begins with that wait, the number of stacks and the height of the tallest.
-- **No split that's tried works with fewer stacks.** Every height up to `max_stack_layers` is tried as the limit, once with the rolls together and once with no two in a stack. If none of those splits has a safe wait, the advice begins "No stack height", goes on to say that the figures aren't a recommendation, and the exit code isn't 0. It says that in no other case.
-- **Each ordered layer is in exactly one stack,** and no stack is higher than `max_stack_layers`. The forecast has each layer once, with one figure for each piece.
-- **Each figure is that of the layer's own roll and level.** The simulation is given the job's table length, tension, frictions and minutes per layer. Each layer is laid in order, with its own roll's weight and the fit to all of that roll's tests. The figure is the simulation's at that level, place and wait, rounded away from zero by up to 0.1 mm.
-- **A roll without a recovery test is refused,** and the refusal holds that roll's name. That's so whatever else is wrong with the job, if the file is JSON, every roll has a name, and no field is given twice. No advice or report is printed for a job that's refused.
-- **Exit code 0 means that a safe wait or a schedule was printed,** and that no output was lost, apart from what the argument parser answers by itself, such as `--help`.
+The proofs are about the answer that the program works out, and "within tolerance" always means in the simulation. All of them stop at the same places:
+- **The physics is only tested.** The proofs show that the fit and the simulation get the right inputs and that their answers are used rightly, but not that those answers are right.
+- **Printing is mostly only tested.** The advice's first two lines are proved to give the answer that was worked out. Its list of stacks, the report's tables, the CSV and a schedule's lines, with their stacks and times, are only tested.
+- **They cover only the waits and rests that are tried,** and not the times between them or a later cut.
+- **They don't show that a valid job gets an answer.**
+
+**Proved of every job:**
+- **Each ordered layer is in exactly one stack,** and no stack is higher than `max_stack_layers`.
+- **Each layer is simulated as it was entered:** in its place in its stack, with its own roll's weight and all of that roll's tests, and with the job's table length, tension, frictions and minutes per layer. Each piece gets its own layer's shrinkage, rounded away from zero by up to 0.1 mm.
+- **A roll without a recovery test is refused by name,** whatever else is wrong with the job, if the file is JSON, every roll's name is text that isn't blank, and no field is given twice. That the name reaches the printed message is only tested.
+- **No advice, report or schedule is printed for a job that's refused.**
+- **Exit code 0 means that a safe wait or a schedule was printed,** and that no output was lost. The exception is a request such as `--help`.
+
+**Proved without `--schedule`:**
+- **The wait is safe for the recommended stacks.** Every piece in every layer is within tolerance after that wait, and after each longer one up to `max_wait_hours`.
+- **No shorter wait is safe for those stacks.** Another split may be ready sooner, even one with just as many stacks.
+- **No split that's tried works with fewer stacks.** Every height limit up to `max_stack_layers` is tried twice: with rolls sharing stacks, and with each roll in stacks of its own.
+- **If none of those splits works, you're told so,** and only then. The advice begins "No stack height" and says that the figures aren't a recommendation, and the exit code isn't 0.
 
 **Proved of a schedule:**
-- **Every ordered layer is cut once, after a safe rest.** It's in exactly one stack, no higher than `max_stack_layers`, and each stack has one booking. In the simulation, all of a stack's pieces are within tolerance after its rest, and after each longer wait that's tried, up to `max_wait_hours`. Its need is the shortest wait of which that's true. A rest past that limit is simulated to its end, and the pieces are within tolerance then too.
-- **Nothing is booked twice, and nobody works while the room is closed.** No two stacks have the spreader, the cutter or a table at once. Each spreading and each cut lies within one day's hours, from `start` on, and each cut takes `cut_minutes`.
+- **Each stack is cut once, after a safe rest.** All of its pieces are within tolerance when its cut begins, even after a rest that runs past `max_wait_hours`.
+- **A stack's need is its shortest safe wait.** Its pieces are within tolerance then, and after each longer wait up to `max_wait_hours`.
+- **Nothing is booked twice, and nobody works while the room is closed.** No two stacks have the spreader, the cutter or a table at once. Each spreading and each cut lies within one day's hours, from `start` on, and each cut takes `cut_minutes`. That spreading is given enough time is only tested.
 - **Nobody spreads or cuts on a day off,** and no rest runs past `max_wait_hours` by more than 24 h for each day off within it.
-- **The order is finished no later than with the stacks that are recommended without `--schedule`,** or with any other safe split that's tried then, if the program books those the same way. If one of them can be booked, there is a schedule. That each stack is booked as early as the rules allow is only tested.
-
-**Where the proofs stop.** They take the fit, the simulation's steps and the measuring of a piece on its layer as they are, so they show that those get the right inputs and that their answers are used rightly, but not that the physics is right. They cover the waits that are tried, and not the times between them. Of the output, they cover only the advice's first two lines, and that the text made from the chosen schedule is printed whole. They don't show that a valid job is accepted, or that the program comes to an answer.
+- **The order is finished no later than with the stacks that are recommended without `--schedule`,** or with any other safe split that's tried then. This compares the program's own bookings of those splits. That it books each stack as early as it could, and says "No schedule fits" only when none does, is only tested.
 
 **Only tested:**
 - The physics. The fit is tested against known fabrics and with several tests of one roll. Friction is tested against Coulomb's law at every joint of random stacks of mixed rolls. The simulation is tested against cases with exact answers, and against finer cells and steps.
-- Cuts between two of the later waits. They're within tolerance at the halfway points of eight jobs, but not always: one test has a job that's out by 0.05 mm a minute after its recommended wait.
+- Cuts between two of the waits that are tried. In eight jobs, pieces are within tolerance halfway between them. That isn't always so: one test has a job that's out by 0.05 mm a minute after its recommended wait.
 - The spacing of the waits, that stacks are even, and which of two splits with as many stacks wins.
 - The report's tables and the CSV. For random jobs, the CSV's pieces and figures, the advice's list of stacks, the wait and the exit code are compared with stacks that the test lays itself.
 - A schedule's other rules: the time that spreading takes, the earliest start, table and cut, the steps of rests past `max_wait_hours` and that none that's allowed is overlooked, the split that's added for each wait, ties, and when none fits. Bookings and choices are compared with slow models of those rules.
-- A schedule's wording, warnings and CSV. For random jobs, the printed lines are read back, checked minute by minute for clashes, and compared with stacks that the test lays itself.
+- A schedule's printed lines, warnings and CSV. For random jobs, the lines are read back, checked minute by minute for clashes, and compared with stacks that the test lays itself.
 - That days off change nothing without `--schedule`, and that an empty list or `null` changes nothing with it.
 - Reading the file and its room, that a blank such as `[{}]` counts as no test, the other refusals, the reasons and warnings, which of the exit codes 1 to 3 a failure gets, and that a refusal prints the rolls' names.
 
