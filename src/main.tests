@@ -321,7 +321,7 @@ test "a good room changes nothing, and a bad one is refused" with scenarios {
   })
 }
 
-// The rest of this file is about --schedule. The owner's cases come first.
+// These tests are about --schedule. The owner's cases come first.
 
 fn knit(name: Str, layers: Int, weight_gsm: F64, stretched_mm: F64, mm: [F64; 5]) -> Roll {
   minutes = [1.0, 10.0, 60.0, 240.0, 1440.0]
@@ -722,4 +722,71 @@ test "nor does it with days off, on which nobody works" (seed: u32) with scenari
   // This is long enough for a stack to be cut on the morning after a day off.
   entered.max_wait_hours = 24
   with_job("", () => expect_schedule_holds(entered, room))
+}
+
+// The rest of this file has the owner's cases of faults in the advice and its warnings.
+
+// Each reading is its minutes and its length.
+fn swatch_of(stretched_mm: F64, readings: [(F64, F64)]) -> RecoveryTest {
+  RecoveryTest {
+    tension_n_per_m: 20.0,
+    stretched_mm,
+    relaxed_mm: 500.0,
+    readings: readings.map(((minutes, mm)) => Reading { minutes, mm }),
+  }
+}
+
+test "a long gap between readings is warned of, and the wait stays" with scenarios {
+  swatch = swatch_of(514.5, [(1.0, 507.0), (1440.0, 500.0), (2880.0, 500.0)])
+  var entered = t_shirts([Roll { ..jersey(8), recovery_tests: [swatch] }], 2)
+  entered.pieces.truncate(3)
+  expect_schedule(json.encode(entered), [
+    "Schedule: 1 stack, all cut by day 1 08:53",
+    "Stack 1, table 1: 8 of navy jersey. Spread day 1 08:00 to 08:08, rest 15 min (needs 15 min), cut day 1 08:23 to 08:53.",
+    `Warning: roll "navy jersey" has no reading between 1 and 1440 min, so the wait may be too short.`,
+  ])
+}
+
+test "so is a late first reading, even if the wait is past it" with scenarios {
+  set_time_limit(120s)
+  swatch = swatch_of(526.0, [(240.0, 503.5), (600.0, 501.5), (1440.0, 500.5)])
+  entered = t_shirts([Roll { ..jersey(10), recovery_tests: [swatch] }, interlock("gray", 6)], 2)
+  with_job(json.encode(entered), () => {
+    outcome = run_command("job.json")
+    expect outcome.exit_code == 0
+      and outcome.stdout.lines()[..5] == [
+        "Stack height: up to 16 layers, in 1 stack",
+        "Resting time: 7 h 30 min from when a stack's top layer is laid",
+        "Spread exactly these, in order: 1 stack of 16 layers.",
+        `Warning: roll "navy jersey" has no reading between 0 and 240 min, so the wait may be too short.`,
+        "",
+      ]
+  })
+}
+
+test "a gap ends past 10 min and 30 times its start, and no other test fills it" with scenarios {
+  tests: List<List<RecoveryTest>> = [
+    [swatch_of(512.0, [(10.0, 504.5), (300.0, 501.0), (1440.0, 500.0)])],
+    [swatch_of(512.0, [(1440.0, 500.0), (240.0, 501.0), (11.0, 504.5)])],
+    [swatch_of(512.0, [(1.0, 506.0), (31.0, 503.5), (1440.0, 500.0)])],
+    [
+      swatch_of(512.0, [(1.0, 506.0), (1440.0, 500.0), (2880.0, 500.0)]),
+      swatch_of(512.0, [(10.0, 504.5), (60.0, 502.5), (240.0, 501.0)]),
+    ],
+  ]
+
+  lots = List.filled_by(4, at => {
+    Roll { name: "lot {at + 1}", weight_gsm: 220.0, layers: 2, recovery_tests: tests[at] }
+  })
+
+  expect_schedule(json.encode(Job { ..t_shirts(lots, 4), max_stack_layers: 2 }), [
+    "Schedule: 4 stacks, all cut by day 1 10:23",
+    "Stack 1, table 1: 2 of lot 1. Spread day 1 08:00 to 08:02, rest 15 min (needs 15 min), cut day 1 08:17 to 08:47.",
+    "Stack 2, table 2: 2 of lot 2. Spread day 1 08:02 to 08:04, rest 45 min (needs 15 min), cut day 1 08:49 to 09:19.",
+    "Stack 3, table 3: 2 of lot 3. Spread day 1 08:04 to 08:06, rest 1 h 15 min (needs 15 min), cut day 1 09:21 to 09:51.",
+    "Stack 4, table 4: 2 of lot 4. Spread day 1 08:06 to 08:08, rest 1 h 45 min (needs 20 min), cut day 1 09:53 to 10:23.",
+    `Warning: roll "lot 2" has no reading between 0 and 11 min, so the wait may be too short.`,
+    `Warning: roll "lot 3" has no reading between 1 and 31 min, so the wait may be too short.`,
+    `Warning: roll "lot 3" has no reading between 31 and 1440 min, so the wait may be too short.`,
+  ])
 }
