@@ -1,3 +1,4 @@
+import random
 import ./job as jobs
 import ./samples { jersey_test, job_json, roll_json, stable_test }
 import ./split
@@ -106,4 +107,52 @@ test "the warnings take in all of a roll's tests" {
     roll_json("a", 1, "{stable_test}, {stable_test}, {stable_test}, {mistyped}"),
   ])) else panic("there's one warning")
   expect warning.starts_with(`Warning: the model misses a measurement of roll "a" by 2.`)
+}
+
+// In hundredths of a minute. Many are at one of the rule's limits, or just to either side of it.
+fn any_reading_time(edit rng: random.Rng, others: [Int]) -> Int {
+  limit = if rng.choice(others) is some(other) and other < 100_000 { 30 * other } else { 1000 }
+  match rng.below(3) {
+    0 => limit + rng.between(-1, 1)
+    1 => rng.between(1, 1000)
+    else => rng.between(1, 300_000)
+  }
+}
+
+test "each long gap in a roll's readings is warned of, and no other" (seed: u32) {
+  var rng = random.new(seed), times = List<Int>()
+  for _ in 0..rng.between(3, 6) { times.push(any_reading_time(edit rng, times)) }
+  rng.shuffle(edit times)
+
+  var roll = copy jobs.read(job_json([roll_json("a", 1)])).rolls[0]
+  roll.recovery_tests = times.chunks(3).map(some_times => {
+    readings = some_times.map(time => jobs.Reading { minutes: F64(time) / 100.0, mm: 510.0 })
+    jobs.RecoveryTest { ..roll.recovery_tests[0], readings }
+  })
+
+  var gaps = List<Text>()
+  for end in Set.of(times).keys().sorted() {
+    start = times.filter(time => time < end).max() else 0
+    if end <= 1000 or end <= 30 * start { continue }
+    between = "{F64(start) / 100.0} and {F64(end) / 100.0} min"
+    gaps.push("Warning: roll \"a\" has no reading between {between}, so the wait may be too short.")
+  }
+
+  expect warnings(roll, 0.0, []) == gaps
+
+  // They come after a poor fit, and before a wait that's outside the readings.
+  all = warnings(roll, 2.0, [60_000])
+  expect all[0].contains("misses a measurement") and all[all.size - 1].ends_with("is a guess.")
+  expect all[1..all.size - 1] == gaps
+}
+
+test "just 30 times isn't a gap, even where a float's product falls short of it" {
+  var roll = copy jobs.read(job_json([roll_json("a", 1)])).rolls[0]
+  for hundredths in 1..=1000 {
+    roll.recovery_tests[0].readings = [hundredths, 30 * hundredths].map(time => {
+      jobs.Reading { minutes: F64(time) / 100.0, mm: 510.0 }
+    })
+
+    expect warnings(roll, 0.0, []).is_empty()
+  }
 }
