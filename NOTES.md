@@ -27,7 +27,8 @@
 - If nothing works, the report names each piece that fails even in a single layer. It then shows the split with the fewest stacks after the longest wait, and the advice says that this isn't a recommendation.
 - The CSV has no byte-order mark.
 - With `--csv`, if the advice can't be written to standard error, no rows are printed and the exit code is 3.
-- A warning is printed if the fit misses a measurement by more than 1 mm, however long the swatch is, or if the wait lies outside a roll's readings. It doesn't change the exit code.
+- A warning is printed if the fit misses a measurement by more than 1 mm, however long the swatch is, if a roll's readings have a long gap, or if the wait lies outside them. A roll's warnings come in that order, and don't change the exit code.
+- To find the long gaps, the times of a roll's readings, from all its tests, are put in order after a 0. Each time that's over 10 min, and over 30 times the one before it, gets a line, earliest first and whatever the wait. Just 30 times, as from 4.1 to 123 min, isn't a gap.
 - The friction and the minutes per layer have defaults that are guesses, so the report without `--schedule` prints the values that it used.
 - A roll has no recovery test if `recovery_tests` is missing, or is a blank such as `null`, `[]`, `[{}]` or `"to do"`. Such rolls are named before any other mistake is reported.
 - A recovery test is refused, by its roll's name, if it shows no stretch or has a reading outside its relaxed and stretched lengths. So is a roll that the spreading tension would more than double in length.
@@ -47,5 +48,5 @@
 - A rest may run past `max_wait_hours` by up to 24 h for each day off between its spreading and its cut. It's then a whole number of hours up to 2 days, a multiple of 4 h up to a week, and whole days after that, wherever the limit falls. The stack has to be within tolerance after that very rest, but needn't be after the other rests past the limit.
 - Stacks are booked in order, and no booking is moved. Each starts at the earliest minute, once the previous one is spread, at which a table is free and its cut can be booked. It takes the lowest-numbered free table and the earliest such cut, so cuts may come out of order.
 - The split whose last cut ends soonest wins. Ties go to fewer stacks, and then to the higher stack where they first differ.
-- The warnings follow the stacks, roll by roll: a poor fit first, and then each different rest of that roll that's outside its readings, shortest first.
+- The warnings follow the stacks, roll by roll: a poor fit first, then the long gaps in its readings, and then each different rest of that roll that's outside its readings, shortest first.
 - If no split is safe, the answer is the one without `--schedule`. If some are safe but none can be booked, only "No schedule fits the room's hours." is printed, and the exit code is 1. With `--csv` that goes to standard error, and there isn't even a header.

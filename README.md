@@ -66,6 +66,8 @@ Start from [examples/t-shirts.json](examples/t-shirts.json). Tensions are in new
 
 For a **recovery test**, mark two lines on a swatch, along the roll. Mark them at least 500 mm apart, since half a millimeter misread on a short swatch can change the plan. Hold it at a known `tension_n_per_m`, near the spreading tension, until it stops stretching, and measure `stretched_mm` between the marks. Let it lie loose, and take at least three `readings`, from about a minute to as long as you'd wait. `relaxed_mm` is the distance once it has stopped moving. Several tests of one roll are fitted together.
 
+Nobody can know what a swatch did between two readings, and a long gap can make the wait too short. So you're warned of each reading that's past 10 min and over 30 times as late as the roll's one before it, or is its first. That's a rule of thumb, and readings that pass it can still be too few.
+
 ## The model
 Each layer is a chain of 48 cells, made of springs and dampers that are fitted to its roll's tests. Layers are laid one at a time and let go at both ends. Each sticks to what's below it until the force exceeds the friction from the weight above, and then slips. So the ends recover first, the middle keeps some stretch however long it rests, and older or stiffer layers hold the others back.
 

@@ -10,6 +10,11 @@ import ./split { Split, Stack }
 // A fit that misses a measurement by more than this can't be put down to reading a ruler.
 const max_miss_mm = 1.0
 
+// As a rule of thumb, a reading leaves too long a gap if it's past this many minutes, and past this
+// multiple of the time before it.
+const early_minutes = 10.0
+const max_time_ratio = 30.0
+
 // The text begins by giving the plan's stacks and the shown cut's wait, or by saying that none
 // work and that the figures aren't to be followed.
 pub spec fn announces(text: [u8], chosen: Plan) -> Bool {
@@ -140,6 +145,17 @@ pub fn warnings(roll: Roll, miss_mm: F64, waits: [Int]) -> List<Text> {
     )
   }
 
+  var earlier = 0.0
+  for later in recovery.times_read(roll.recovery_tests) {
+    if is_long_gap(earlier, later) {
+      found.push(
+        "Warning: roll {name} has no reading between {earlier} and {later} min, so the wait may be too short."
+      )
+    }
+
+    earlier = later
+  }
+
   (first, last) = recovery.reading_span(roll.recovery_tests)
   for wait in waits {
     if first <= F64(wait) <= last { continue }
@@ -149,4 +165,9 @@ pub fn warnings(roll: Roll, miss_mm: F64, waits: [Int]) -> List<Text> {
   }
 
   found
+}
+
+// The last factor allows for rounding, since with floats 30 times 4.1 is just under 123.
+fn is_long_gap(earlier: F64, later: F64) -> Bool {
+  later > early_minutes and later > earlier * max_time_ratio * (1.0 + 2.0 * F64.epsilon())
 }

@@ -8,6 +8,10 @@ fn advice_for(source: Str) -> List<Text> {
   summary(model, plan.recommend(model)).lines().map(line => Text(line))
 }
 
+fn gap_warning(roll: Str, between: Str) -> Text {
+  "Warning: roll \"{roll}\" has no reading between {between} min, so the wait may be too short."
+}
+
 expect [5, 60, 135, 2880].map(minutes => duration(minutes))
   == ["5 min", "1 h", "2 h 15 min", "48 h"]
 
@@ -16,6 +20,7 @@ test "the advice gives the stacks and the wait" {
     "Stack height: up to 3 layers, in 2 stacks",
     "Resting time: 5 min from when a stack's top layer is laid",
     "Spread exactly these, in order: 1 stack of 3 layers, then 1 stack of 2 layers.",
+    gap_warning("gray", "30 and 1440"),
   ]
 }
 
@@ -32,7 +37,7 @@ test "the advice lists the stacks, since others that are no higher can spoil pie
 
 test "if nothing works, the roll and the piece at fault are named" {
   source = job_json([roll_json("gray", 2, stable_test), roll_json("navy", 1)])
-  [headline, caution, reason] = advice_for(
+  [headline, caution, reason, warning] = advice_for(
     source.replace(`"rolls"`, `"table_friction": 1.0, "rolls"`)
   ) else panic("one piece of one roll fails")
 
@@ -40,6 +45,7 @@ test "if nothing works, the roll and the piece at fault are named" {
   expect caution.starts_with("The figures are NOT a recommendation.")
   expect reason.starts_with(`Even in a single layer of roll "navy", piece "back" is off by `)
   expect reason.contains("less friction")
+  expect warning == gap_warning("gray", "30 and 1440")
 }
 
 test "a piece that the fabric creeps out from under is to be moved, at either end" {
@@ -49,9 +55,13 @@ test "a piece that the fabric creeps out from under is to be moved, at either en
 }
 
 test "a poor fit and a wait outside the readings are warned of" {
-  (swatch, warning) = each(
-    (jersey_test.replace("512", "502"), `Warning: the model misses a measurement of roll "a" by`),
-    (stable_test.replace(`"minutes": 1,`, `"minutes": 20,`), `roll "a" cover 20 to 1440 min`),
+  (swatch, warning, gaps) = each(
+    (
+      jersey_test.replace("512", "502"),
+      `Warning: the model misses a measurement of roll "a" by`,
+      0,
+    ),
+    (stable_test.replace(`"minutes": 1,`, `"minutes": 20,`), `roll "a" cover 20 to 1440 min`, 2),
     (
       jersey_test
         .replace("240", "61")
@@ -59,11 +69,13 @@ test "a poor fit and a wait outside the readings are warned of" {
         .replace("503.5", "507.5")
         .replace("500.5", "507.5"),
       `roll "a" cover 1 to 62 min`,
+      0,
     ),
   )
 
   advice = advice_for(job_json([roll_json("a", 1, swatch)]))
-  expect advice.count(line => line.starts_with("Warning")) == 1
+  expect advice.count(line => line.starts_with("Warning")) == 1 + gaps
+  expect advice.count(line => line.contains("has no reading")) == gaps
   expect advice.any(line => line.contains(warning))
 }
 
@@ -101,12 +113,14 @@ test "a miss of over 1 mm is warned of, and a wait at the first or last reading 
 test "the warnings take in all of a roll's tests" {
   late = stable_test.replace(`"minutes": 1,`, `"minutes": 20,`).replace("501", "500.5")
   mistyped = stable_test.replace("500.4", "504")
-  expect advice_for(job_json([roll_json("a", 1, "{late}, {stable_test}")])).size == 3
+  expect advice_for(job_json([roll_json("a", 1, "{late}, {stable_test}")]))[3..]
+    == [gap_warning("a", "30 and 1440")]
 
-  [_, _, _, warning] = advice_for(job_json([
+  [_, _, _, warning, gap] = advice_for(job_json([
     roll_json("a", 1, "{stable_test}, {stable_test}, {stable_test}, {mistyped}"),
-  ])) else panic("there's one warning")
+  ])) else panic("there are two warnings")
   expect warning.starts_with(`Warning: the model misses a measurement of roll "a" by 2.`)
+  expect gap == gap_warning("a", "30 and 1440")
 }
 
 // In hundredths of a minute. Many are at one of the rule's limits, or just to either side of it.
@@ -134,8 +148,7 @@ test "each long gap in a roll's readings is warned of, and no other" (seed: u32)
   for end in Set.of(times).keys().sorted() {
     start = times.filter(time => time < end).max() else 0
     if end <= 1000 or end <= 30 * start { continue }
-    between = "{F64(start) / 100.0} and {F64(end) / 100.0} min"
-    gaps.push("Warning: roll \"a\" has no reading between {between}, so the wait may be too short.")
+    gaps.push(gap_warning("a", "{F64(start) / 100.0} and {F64(end) / 100.0}"))
   }
 
   expect warnings(roll, 0.0, []) == gaps

@@ -44,6 +44,11 @@ pub fn Fabric.worst_miss_mm(self, tests: [RecoveryTest]) -> F64 {
   worst
 }
 
+// The times of all the readings, in minutes, earliest first.
+pub fn times_read(tests: [RecoveryTest]) -> List<F64> {
+  tests.flat_map(swatch => swatch.readings.map(reading => reading.minutes)).sorted_by(time => time)
+}
+
 // The times of the first and the last reading, in minutes.
 pub fn reading_span(tests: [RecoveryTest]) -> (F64, F64) {
   var first = F64.infinity(), last = 0.0

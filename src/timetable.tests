@@ -30,6 +30,7 @@ test "each stack has a line, under the time when the last cut ends" {
       + "rest 24 h (needs 5 min), cut day 2 08:02 to 08:32.",
     "Stack 2, table 2: 2 of gray. Spread day 1 09:00 to 09:02, "
       + "rest 1 h 15 min (needs 5 min), cut day 1 10:17 to 10:47.",
+    `Warning: roll "gray" has no reading between 30 and 1440 min, so the wait may be too short.`,
   ]
 }
 
