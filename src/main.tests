@@ -790,3 +790,34 @@ test "a gap ends past 10 min and 30 times its start, and no other test fills it"
     `Warning: roll "lot 3" has no reading between 31 and 1440 min, so the wait may be too short.`,
   ])
 }
+
+fn with_gray_test(form: Str) -> Text {
+  job_json([roll_json("navy jersey", 10), roll_json("gray interlock", 6, form)])
+}
+
+test "a form with nothing filled in is no test" with scenarios {
+  form = `
+    {"tension_n_per_m": null, "stretched_mm": null, "relaxed_mm": null,
+      "readings": [{"minutes": null, "mm": null}]}
+    `
+
+  with_job(with_gray_test(form), () => {
+    expect run_command("job.json") == CommandResult {
+      exit_code: 2,
+      stderr: "fabric-rest: no recovery test for roll \"gray interlock\"\n",
+    }
+  })
+}
+
+test "a half-filled form is refused for what it lacks, and by its roll's name" with scenarios {
+  form = `
+    {"tension_n_per_m": 20, "stretched_mm": 512, "relaxed_mm": 500, "readings": [
+      {"minutes": 1, "mm": null}, {"minutes": 10, "mm": null}, {"minutes": 60, "mm": null}]}
+    `
+
+  reason = `"rolls[1].recovery_tests[0].readings[0].mm": is null`
+  with_job(with_gray_test(form), () => {
+    expect run_command("job.json")
+      == CommandResult { exit_code: 2, stderr: "fabric-rest: roll \"gray interlock\": {reason}\n" }
+  })
+}
