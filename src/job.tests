@@ -219,3 +219,51 @@ test "any other entry, or a day that's given twice, is refused by the field's na
   days = each("[0]", "[367]", "[-1]", "[2.5]", `["2"]`, "[2, null]", "[[2]]", "2", "[2, 3, 2]")
   expect refusal_of(job_with_days_off(days)).starts_with(`"room.days_off`)
 }
+
+// Nulls, lists and objects, with `filling` in one place among them. The names look like values.
+fn any_form(edit rng: random.Rng, depth: Int, filling: Str) -> Text {
+  if depth == 0 { return filling }
+
+  var parts: List<Text> = [any_form(edit rng, depth - 1, filling)]
+  for _ in 0..rng.below(3) {
+    blank = rng.choice(["null", "[]", "\{}"]) else panic("there are blanks")
+    parts.push(any_form(edit rng, rng.below(depth), blank))
+  }
+
+  rng.shuffle(edit parts)
+  if rng.below(2) == 0 { return "[{parts.join(", ")}]" }
+
+  var names = [`"mm"`, `"true"`, `"1"`, `"a\": 2"`, `"b\\"`, `""`]
+  rng.shuffle(edit names)
+  "\{{List.filled_by(parts.size, at => "{names[at]}\n : {parts[at]}").join(",")}}"
+}
+
+test "a form is a blank just when nothing is filled in, however it's nested" (seed: u32) {
+  var rng = random.new(seed)
+  filling = each("null", "[ ]", "\{}", "0", "true", "false", `""`, `"null"`, `":"`, `"\\"`)
+  levels = each(0, 500)
+  nested = "[".repeat(levels) + any_form(edit rng, rng.below(4), filling) + "]".repeat(levels)
+  refusal = refusal_with(jersey_test, "\{\"readings\": {nested}}")
+  if filling is "null" | "[ ]" | "\{}" {
+    expect refusal == `no recovery test for roll "navy"`
+  } else {
+    expect refusal.starts_with(`roll "navy": "rolls[0].recovery_tests[0]`)
+  }
+}
+
+test "whatever is wrong in a roll's tests, the reason is given with its name" (seed: u32) {
+  var rng = random.new(seed), swatch = json.decode<json.Tree>(jersey_test)
+  spoil(edit swatch, edit rng)
+
+  // There are enough rolls for a place in the order to have two digits.
+  var rolls = List.filled_by(12, at => roll_json("r{at}", 1))
+  at = rng.below(rolls.size)
+  rolls[at] = roll_json("r{at}", 1, each(swatch.json(), "{jersey_test}, {swatch.json()}"))
+
+  // A later mistake mustn't hide the name.
+  source = job_json(rolls + each(List<Text>(), ["7"], [`{"name": "a", "name": "b"}`]))
+  expect json.decode_strict<Job>(source) fails _
+  _ = json.decode_strict<Job>(source) catch reason {
+    expect refusal_of(source) == "roll \"r{at}\": {reason}"
+  }
+}
