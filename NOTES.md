@@ -30,7 +30,8 @@
 - A warning is printed if the fit misses a measurement by more than 1 mm, however long the swatch is, if a roll's readings have a long gap, or if the wait lies outside them. A roll's warnings come in that order, and don't change the exit code.
 - To find the long gaps, the times of a roll's readings, from all its tests, are put in order after a 0. Each time that's over 10 min, and over 30 times the one before it, gets a line, earliest first and whatever the wait. Just 30 times, as from 4.1 to 123 min, isn't a gap.
 - The friction and the minutes per layer have defaults that are guesses, so the report without `--schedule` prints the values that it used.
-- A roll has no recovery test if `recovery_tests` is missing, or is a blank such as `null`, `[]`, `[{}]` or `"to do"`. Such rolls are named before any other mistake is reported.
+- A roll has no recovery test if `recovery_tests` is missing, or is a blank such as `null`, `[]`, `[{}]` or `"to do"`. A test that holds nothing but nulls and empty lists or objects, at any depth, is a blank too. Such rolls are named before any other mistake is reported.
+- Any other refusal over something in a roll's tests, such as a half-filled form or a blank beside a real test, gives the roll's name and then the reason. If the roll has no name, or the file isn't JSON, there's just the reason and the place.
 - A recovery test is refused, by its roll's name, if it shows no stretch or has a reading outside its relaxed and stretched lengths. So is a roll that the spreading tension would more than double in length.
 - A job is refused if it has an unknown field, no rolls, no pieces, a piece past the table's end, or two rolls or two pieces whose names differ at most in case or surrounding spaces. Pieces may overlap along the table.
 - Places and lengths on the table are given to the millimeter, tolerances to 0.1 mm, and the longest wait in whole hours. A job is refused if one is finer than that, or if any field is given twice. Every number has a generous range, listed at the top of src/job.stet, and a refusal states it.

@@ -108,6 +108,6 @@ The proofs are about the answer that the program works out, and "within toleranc
 - A schedule's other rules: the time that spreading takes, the earliest start, table and cut, the steps of rests past `max_wait_hours` and that none that's allowed is overlooked, the split that's added for each wait, ties, and when none fits. Bookings and choices are compared with slow models of those rules.
 - A schedule's printed lines, warnings and CSV. For random jobs, the lines are read back, checked minute by minute for clashes, and compared with stacks that the test lays itself.
 - That days off change nothing without `--schedule`, and that an empty list or `null` changes nothing with it.
-- Reading the file and its room, that a blank such as `[{}]` counts as no test, the other refusals, the reasons and warnings, which of the exit codes 1 to 3 a failure gets, and that a refusal prints the rolls' names.
+- Reading the file and its room, that a blank such as `[{}]` or a form full of nulls counts as no test, the other refusals, the reasons and warnings, which of the exit codes 1 to 3 a failure gets, and that a refusal prints the rolls' names.
 
 **Checked on every run:** that each step's forces converge. If they don't, the program stops and recommends nothing. No job is known to cause that, so its exit code, 4, isn't tested.

@@ -53,8 +53,9 @@ pub data Job {
 Job is Json
 
 // As much of a job as it takes to name the rolls that have no test. The rest may hold anything.
+// The tests are left as text, since a Tree has a limit on its depth.
 data Listing { rolls: List<ListedRoll> }
-data ListedRoll { name: Name, recovery_tests: json.Tree = :null }
+data ListedRoll { name: Name, recovery_tests: json.RawJson? = none }
 
 Listing is Json
 
@@ -67,6 +68,7 @@ pub table TestFault | message: Str {
 
 pub type Refusal =
   | unreadable(Text)
+  | unreadable_test(roll: Text, reason: Text)
   | untested(rolls: List<Text>)
   | bad_test(roll: Text, number: Int, fault: TestFault)
   | overstretched(roll: Text)
@@ -80,6 +82,7 @@ pub type Refusal =
 pub fn Refusal.message(self) -> Text {
   match self {
     :unreadable(reason) => reason
+    :unreadable_test(roll, reason) => "roll {json.quote(roll)}: {reason}"
     :untested(rolls) => {
       noun = if rolls.size == 1 { "roll" } else { "rolls" }
       "no recovery test for {noun} {rolls.map(name => json.quote(name)).join(", ")}"
@@ -113,10 +116,24 @@ pub fn read(source: [u8]) -> Job {
   untested = untested_rolls(listing.rolls)
   if not untested.is_empty() { fail Refusal.untested(untested) }
 
-  job = json.decode_strict<Job>(source) catch e { fail Refusal.unreadable("{e}") }
+  job = json.decode_strict<Job>(source) catch e {
+    roll = roll_with_tests_at(source, e.path) else fail Refusal.unreadable("{e}")
+    fail Refusal.unreadable_test(roll, "{e}")
+  }
+
   check_rolls(job.rolls)
   check_pieces(job.pieces, job.table_length_m)
   job
+}
+
+// The name of the roll in whose tests this path lies. It's read by itself, since anything else in
+// the job may be wrong too.
+fn roll_with_tests_at(source: [u8], path: Str) -> Name? {
+  ["rolls", index, "", "recovery_tests", ..] =
+    path.split_in(ascii_set("[].")).list() else return none
+  options = json.Options { allow_duplicates: true, keep_deeper_raw: true }
+  entered = json.parse_with(source, options) catch _ { return none }
+  Name.of(Text(try entered.at("rolls").item(try index.to_int()).at("name").as_text()))
 }
 
 fn untested_rolls(rolls: [ListedRoll]) -> List<Text> {
@@ -131,18 +148,38 @@ fn untested_rolls(rolls: [ListedRoll]) -> List<Text> {
   rolls.filter(roll => roll.is_untested()).map(roll => roll.name)
 }
 
-// Any object with a field is an attempt at a test, whose mistakes get refusals of their own.
 fn ListedRoll.is_untested(self) -> Bool {
-  claim if @recovery_tests is :null { result }
-  claim if @recovery_tests is :list(tests) and tests.is_empty() { result }
+  claim if @recovery_tests is none { result }
+  claim if @recovery_tests is some(given) and given.text() == "null" { result }
+  claim if @recovery_tests is some(given) and items_of(given) is some([]) { result }
 
-  match @recovery_tests {
-    :list(tests) => not tests.any(swatch => has_fields(swatch))
-    else => not has_fields(@recovery_tests)
+  given = @recovery_tests else return true
+  not (items_of(given) else [given]).any(swatch => is_attempt(swatch))
+}
+
+// This is none if the entry isn't a list.
+fn items_of(entry: json.RawJson) -> List<json.RawJson>? {
+  if entry.text().starts_with("[") {
+    json.try_decode<List<json.RawJson>>(entry.text())
+  } else {
+    none
   }
 }
 
-fn has_fields(tree: json.Tree) -> Bool { tree is :object(fields) and not fields.names.is_empty() }
+// An object with anything filled in is an attempt at a test. Its mistakes get their own refusals.
+fn is_attempt(entry: json.RawJson) -> Bool { entry.text().starts_with("\{") and has_value(entry) }
+
+// Whether there's a number, a text, a true or a false, at any depth.
+fn has_value(entry: json.RawJson) -> Bool {
+  // Without the escapes, every other part is outside the quotes. A name has a colon after it.
+  parts = entry.text().replace(`\\`, "").replace(`\"`, "").split('"').list()
+  for index in 0..parts.size by 2 {
+    if index > 0 and not parts[index].trim_start().starts_with(":") { return true }
+    if parts[index].find_in(ascii_set("0123456789tf")) is not none { return true }
+  }
+
+  false
+}
 
 fn check_rolls(rolls: [Roll]) {
   if rolls.is_empty() { fail Refusal.no_rolls }

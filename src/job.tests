@@ -38,8 +38,9 @@ test "a blank that's left where a test should be is no test" {
 
 test "a test that's incomplete or outside its list is refused for that" {
   expect refusal_with(`"relaxed_mm": 500,`, "")
-    == `"rolls[0].recovery_tests[0].relaxed_mm": is needed`
-  expect refusal_with("[{jersey_test}]", jersey_test) == `"rolls[0].recovery_tests": must be a list`
+    == `roll "navy": "rolls[0].recovery_tests[0].relaxed_mm": is needed`
+  expect refusal_with("[{jersey_test}]", jersey_test)
+    == `roll "navy": "rolls[0].recovery_tests": must be a list`
 }
 
 test "a test that can't be right is refused by its roll's name" {
@@ -266,4 +267,23 @@ test "whatever is wrong in a roll's tests, the reason is given with its name" (s
   _ = json.decode_strict<Job>(source) catch reason {
     expect refusal_of(source) == "roll \"r{at}\": {reason}"
   }
+}
+
+test "a blank beside a real test, or a field that's given twice, is refused by name too" {
+  (before, after, reason) = each(
+    (jersey_test, `{"readings": null}, ` + jersey_test, `[0].readings": is null`),
+    (`"mm": 512`, `"mm": 512, "mm": null`, `[0].readings[1].mm": appears twice`),
+    (jersey_test + "]", jersey_test + `], "recovery_tests": []`, `": appears twice`),
+  )
+
+  expect refusal_with(before, after) == `roll "navy": "rolls[0].recovery_tests` + reason
+}
+
+test "a mistake outside the tests, or in a roll with no name, is refused by its path alone" {
+  expect refusal_with(`"layers": 2`, `"layers": null`) == `"rolls[0].layers": is null`
+  expect refusal_with(`"layers"`, `"recovery_tests_2": [], "layers"`).starts_with(`"rolls[0]": `)
+
+  nameless = job_json([roll_json("navy", 2).replace(`"name": "navy",`, "")])
+  expect refusal_of(nameless.replace("512", "null"))
+    == `"rolls[0].recovery_tests[0].readings[1].mm": is null`
 }
