@@ -821,3 +821,26 @@ test "a half-filled form is refused for what it lacks, and by its roll's name" w
       == CommandResult { exit_code: 2, stderr: "fabric-rest: roll \"gray interlock\": {reason}\n" }
   })
 }
+
+// The advice's first three lines, and the rows that go with them.
+fn advice_and_rows(entered: Job) -> (List<Text>, List<TimedRow>) {
+  outcome = run_command("--csv -", input: json.encode(entered))
+  expect outcome.exit_code == 0 and outcome.stdout.lines()[1..].all(row => row.contains("yes"))
+  (outcome.stderr.lines()[..3].map(line => Text(line)), csv.decode<TimedRow>(outcome.stdout, ','))
+}
+
+test "of two splits with as many stacks, the one that's ready sooner wins" with scenarios {
+  set_time_limit(120s)
+  usual = t_shirts([jersey(10), interlock("gray", 6)], 2)
+  with_job("", () => {
+    (advice, rows) = advice_and_rows(Job { ..usual, max_stack_layers: 10, tolerance_mm: 8 })
+    expect advice == [
+      "Stack height: up to 10 layers, in 2 stacks",
+      "Resting time: 1 h 45 min from when a stack's top layer is laid",
+      "Spread exactly these, in order: 1 stack of 10 layers, then 1 stack of 6 layers.",
+    ]
+    expect rows.size == 16 * 4 and rows.all(row => row.wait_minutes == 105)
+    expect rows.filter(row => row.piece == "back").map(row => row.shrinkage_mm)
+      == [1.5, 4.3, 5.4, 6.1, 6.7, 7.1, 7.5, 7.8, 7.9, 8.0, 0.3, 2.3, 2.9, 3.4, 3.8, 3.9]
+  })
+}
