@@ -127,7 +127,7 @@ pub fn recommend(model: Model) -> Plan {
   }
 
   // The split is one of those that are tried. If any of them has a safe wait, there's a
-  // recommendation, with no more stacks.
+  // recommendation with fewer stacks, or with as many and no longer a wait.
   spec tried =
     splits.candidates(model.job.rolls.map(roll => Size(roll.layers)), model.job.max_stack_layers)
   claim if succeeds { tried.has(result.split) }
@@ -135,7 +135,9 @@ pub fn recommend(model: Model) -> Plan {
     every other in tried {
       every minutes in model.waits {
         if is_safe(model, other, minutes) {
-          result.ready is not none and result.split.stacks.size <= other.stacks.size
+          result.ready is not none
+            and (result.split.stacks.size, result.shown_cut().minutes)
+              <= (other.stacks.size, minutes)
         }
       }
     }

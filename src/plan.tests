@@ -1,3 +1,4 @@
+import random
 import ./job as jobs
 import ./samples { jersey_test, job_json, roll_json, stable_test }
 
@@ -48,15 +49,17 @@ test "there's no wait if friction holds too much stretch, or if time is too shor
 // This forecasts every split in full, and looks at every number.
 fn plain_choice(model: Model, roll_layers: [Size], limit: Millimeters) -> (Split, Int)? {
   var best: (Split, Int)? = none
-  for split in splits.candidates(roll_layers, 3) {
+  for split in splits.candidates(roll_layers, model.job.max_stack_layers) {
     var wait: Int? = none
     for cut in model.forecast(split) {
       is_good = cut.layers.all(layer => layer.shrinkage.all(mm => mm.abs() <= limit))
       wait = if is_good { wait else cut.minutes } else { none }
     }
 
-    is_better = best.map(((other, _)) => split.stacks.size < other.stacks.size) else true
-    if wait is some(minutes) and is_better { best = (split, minutes) }
+    minutes = wait else continue
+    cost = (split.stacks.size, minutes)
+    is_better = best.map(((other, longer)) => cost < (other.stacks.size, longer)) else true
+    if is_better { best = (split, minutes) }
   }
 
   best
@@ -70,6 +73,27 @@ test "the plan is the one that trying every split gives" {
   plan = recommend(model)
   expect plan.wait().map(minutes => (plan.split, minutes))
     == plain_choice(model, [navy, gray], Millimeters(limit))
+}
+
+// Two or three rolls, some of which are far harder to rest than others.
+fn any_order(edit rng: random.Rng) -> Job {
+  swatches = [jersey_test, stable_test, stable_test.replace("505", "512")]
+  var job = jobs.read(job_json(List.filled_by(rng.between(2, 3), at => {
+    roll_json("r{at}", rng.between(1, 5), swatches[rng.below(3)])
+  })))
+
+  (job.max_stack_layers, job.max_wait_hours) = (rng.between(2, 5), rng.between(1, 3))
+  job.tolerance_mm = Millimeters.units(rng.between(50, 90))
+  job
+}
+
+test "so is the plan for any order" {
+  set_time_limit(120s)
+  var rng = random.new(u32(each(0..40)))
+  model = Model(any_order(edit rng))
+  plan = recommend(model)
+  expect plan.wait().map(minutes => (plan.split, minutes))
+    == plain_choice(model, model.job.rolls.map(roll => Size(roll.layers)), model.job.tolerance_mm)
 }
 
 test "the forces balance at the far ends of the ranges" {
