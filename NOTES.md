@@ -7,7 +7,7 @@
 1. If I spread the stacks and wait as long as I'm told, every piece in every layer is within tolerance in the model. It still is at each later wait that's tried, up to my longest.
 2. When my order is split into stacks, every piece is counted exactly once, and no stack is higher than I allow.
 3. A roll without a recovery test is refused by name, and nothing is recommended.
-4. Without `--schedule`, I'm not told to wait longer, or to cut more stacks, than the waits and splits that were tried call for.
+4. Without `--schedule`, no tried split works with fewer stacks than I'm given, or with as many and a shorter wait.
 5. Layers slip only where friction can't hold them, and friction never pushes them along.
 6. If nothing works, I'm told so, and never given a wait that is merely the least bad.
 7. If I follow the schedule, every ordered piece is cut exactly once, and is within tolerance in the model when its stack's cut begins.
@@ -17,11 +17,11 @@
 
 ## Other rules
 - Every layer is spread from one end of the table to the other, and let go at both. For a shorter spread, enter its length as the table's.
-- Without `--schedule`, the split with the fewest stacks that works wins, even if lower stacks would be ready sooner.
+- Without `--schedule`, the split with the fewest stacks that works wins, even if lower stacks would be ready sooner. Among those with that many, the shortest wait wins.
 - A stack has to be within tolerance at the longest wait, even if it is for hours before that. So raising `max_wait_hours` can give lower stacks, or none.
 - The waits that are tried are 5 min apart up to 1 h, 15 min up to 4 h, 30 min up to 12 h, 1 h up to 2 days, 4 h up to a week, and then a day. The longest wait is always one of them.
 - Without `--schedule`, one wait covers every stack. Each stack has a table to itself, and its wait starts when its own top layer is laid.
-- For each height, two splits are tried: the whole order in even stacks, and each roll in even stacks of its own. Layers are never reordered. Without `--schedule`, of two splits with as many stacks, the one that was made for the greater height wins, and then the one that stacks rolls together.
+- For each height, two splits are tried: the whole order in even stacks, and each roll in even stacks of its own. Layers are never reordered. Without `--schedule`, of two splits with as many stacks and the same wait, the one that was made for the greater height wins, and then the one that stacks rolls together.
 - Shrinkage is rounded away from zero to 0.1 mm before it's compared with the tolerance. There's no safety margin: a piece that's exactly at its tolerance passes.
 - A piece's place is on the table, not on the fabric. If a layer's end draws in from under a piece, the missing length counts as shrinkage.
 - If nothing works, the report names each piece that fails even in a single layer. It then shows the split with the fewest stacks after the longest wait, and the advice says that this isn't a recommendation.

@@ -89,8 +89,8 @@ The proofs are about the answer that the program works out, and "within toleranc
 
 **Proved without `--schedule`:**
 - **The wait is safe for the recommended stacks.** Every piece in every layer is within tolerance after that wait, and after each longer one up to `max_wait_hours`.
-- **No shorter wait is safe for those stacks.** Another split may be ready sooner, even one with just as many stacks.
-- **No split that's tried works with fewer stacks.** Every height limit up to `max_stack_layers` is tried twice: with rolls sharing stacks, and with each roll in stacks of its own.
+- **No shorter wait is safe for those stacks.** A split with more stacks may be ready sooner.
+- **No split that's tried works with fewer stacks, or with as many and a shorter wait.** Every height limit up to `max_stack_layers` is tried twice: with rolls sharing stacks, and with each roll in stacks of its own.
 - **If none of those splits works, you're told so,** and only then. The advice begins "No stack height" and says that the figures aren't a recommendation, and the exit code isn't 0.
 
 **Proved of a schedule:**
@@ -103,7 +103,7 @@ The proofs are about the answer that the program works out, and "within toleranc
 **Only tested:**
 - The physics. The fit is tested against known fabrics and with several tests of one roll. Friction is tested against Coulomb's law at every joint of random stacks of mixed rolls. The simulation is tested against cases with exact answers, and against finer cells and steps.
 - Cuts between two of the waits that are tried. In eight jobs, pieces are within tolerance halfway between them. That isn't always so: one test has a job that's out by 0.05 mm a minute after its recommended wait.
-- The spacing of the waits, that stacks are even, and which of two splits with as many stacks wins.
+- The spacing of the waits, that stacks are even, and which of two splits with as many stacks and the same wait wins.
 - The report's tables and the CSV. For random jobs, the CSV's pieces and figures, the advice's list of stacks, the wait and the exit code are compared with stacks that the test lays itself.
 - A schedule's other rules: the time that spreading takes, the earliest start, table and cut, the steps of rests past `max_wait_hours` and that none that's allowed is overlooked, the split that's added for each wait, ties, and when none fits. Bookings and choices are compared with slow models of those rules.
 - A schedule's printed lines, warnings and CSV. For random jobs, the lines are read back, checked minute by minute for clashes, and compared with stacks that the test lays itself.

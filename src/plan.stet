@@ -1,6 +1,7 @@
 // Chooses the stacks and the wait.
 import ./job { Job, Millimeters, Piece }
 import ./model { Cut, CutLayer, Model, is_rising }
+import ./search { Search }
 import ./split as splits { Split, Stack }
 
 // `ready` is the index of the cut to recommend. If it's none, no split works, and this is the one
@@ -83,7 +84,7 @@ spec fn stack_holds(model: Model, rolls: [Size], wait: Int) -> Bool {
   }
 }
 
-// Returns the first of the candidate splits that works, with its shortest wait.
+// Returns the best of the splits that work, with its shortest wait.
 pub fn recommend(model: Model) -> Plan {
   claim if succeeds {
     result.split.fits(model.job.rolls.sum(roll => roll.layers), model.job.max_stack_layers)
@@ -143,9 +144,9 @@ pub fn recommend(model: Model) -> Plan {
     }
   }
 
-  roll_layers = model.job.rolls.map(roll => Size(roll.layers))
-  candidates = splits.candidates(roll_layers, model.job.max_stack_layers)
-  split = candidates[first_that_works(model, candidates) else 0]
+  var search = Search(model)
+  best = search.best()
+  split = best?.split else splits.evenly([model.layer_rolls.size], model.job.max_stack_layers)
   cuts = model.forecast(split)
   prove every wait, cut in cuts {
     is_within_tolerance(model.job, cut) == split_holds(model, split, wait)
@@ -153,50 +154,27 @@ pub fn recommend(model: Model) -> Plan {
     cut_matches_split(model, split, cut, wait)
   }
 
-  Plan { split, cuts, ready: first_lasting(model.job, cuts) }
-}
+  ready = first_lasting(model.job, cuts)
+  prove if best is some(found) { ready is some(at) and cuts[at].minutes <= found.need }
 
-// Whether a stack works depends only on the rolls that its layers come from, and many stacks have
-// the same ones. So each kind is simulated once.
-fn first_that_works(model: Model, candidates: [Split]) -> Size? {
-  spec longest = model.waits.size - 1
-  claim if succeeds and result is some(index) {
-    index < candidates.size and split_holds(model, candidates[index], longest)
-  }
-
-  claim if succeeds {
-    every index in 0..(result else candidates.size) {
-      not split_holds(model, candidates[index], longest)
-    }
-  }
-
-  var verdicts = Map<List<Size>, Bool>()
-  for index, split in candidates {
-    invariant every rolls, verdict in verdicts { verdict == stack_holds(model, rolls, longest) }
-
-    works = split.stacks.all(stack => {
-      rolls = model.layer_rolls[stack.start..stack.end]
-      verdicts.get_or_insert_by(rolls, () => stack_works(model, stack))
-    })
-
-    if works { return index }
-  }
-
-  none
-}
-
-fn stack_works(model: Model, stack: Stack) -> Bool {
-  require stack.start <= stack.end <= model.layer_rolls.size
-
-  claim if succeeds {
-    result == stack_holds(model, model.rolls_in(stack), model.waits.size - 1)
-  }
-
-  holds_size(model.job, last_cut(model, stack))
+  Plan { split, cuts, ready }
 }
 
 pub fn last_cut(model: Model, stack: Stack) -> Cut {
   model.forecast_stack(stack).last() else panic("there's at least one wait")
+}
+
+pub fn need_of(model: Model, stack: Stack) -> Int? {
+  require stack.start <= stack.end <= model.layer_rolls.size
+
+  claim if succeeds { is_need(model, model.rolls_in(stack), result) }
+
+  cuts = model.forecast_stack(stack)
+  prove every wait, cut in cuts {
+    is_within_tolerance(model.job, cut) == stack_holds(model, model.rolls_in(stack), wait)
+  }
+
+  first_lasting(model.job, cuts).map(ready => model.waits[ready])
 }
 
 pub fn readiness_of(model: Model, stack: Stack) -> Readiness {

@@ -38,7 +38,7 @@ pub spec fn Split.fits(self, layer_count: Int, max_height: Int) -> Bool {
 pub fn candidates(roll_layers: [Size], max_height: Size) -> List<Split> {
   require max_height >= 1
 
-  claim not result.is_empty()
+  claim result.has(evenly([roll_layers.sum()], max_height))
   claim every split in result { split.fits(roll_layers.sum(), max_height) }
   claim every later in 0..result.size {
     every earlier in 0..later { result[earlier].stacks.size <= result[later].stacks.size }
