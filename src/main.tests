@@ -844,3 +844,39 @@ test "of two splits with as many stacks, the one that's ready sooner wins" with 
       == [1.5, 4.3, 5.4, 6.1, 6.7, 7.1, 7.5, 7.8, 7.9, 8.0, 0.3, 2.3, 2.9, 3.4, 3.8, 3.9]
   })
 }
+
+test "one hard roll doesn't lower the other rolls' stacks" with scenarios {
+  set_time_limit(120s)
+  var entered = t_shirts([jersey(4), interlock("gray", 12)], 2)
+  (entered.tolerance_mm, entered.max_stack_layers) = (4, 40)
+  entered.pieces.truncate(2)
+  with_job("", () => {
+    (advice, rows) = advice_and_rows(entered)
+    expect advice == [
+      "Stack height: up to 12 layers, in 3 stacks",
+      "Resting time: 47 h from when a stack's top layer is laid",
+      "Spread exactly these, in order: 2 stacks of 2 layers, then 1 stack of 12 layers.",
+    ]
+    expect rows.size == 16 * 2 and rows.all(row => row.wait_minutes == 2820)
+    expect rows.filter(row => row.piece == "back").map(row => row.shrinkage_mm)
+      == [1.3, 4.0, 1.3, 4.0, -1.9, 0.2, 0.9, 1.3, 1.7, 2.0, 2.2, 2.4, 2.6, 2.8, 2.9, 2.9]
+  })
+}
+
+test "nor does one at the end of the order" with scenarios {
+  set_time_limit(120s)
+  var entered = t_shirts(["gray", "white", "red"].map(color => interlock(color, 5)), 2)
+  entered.rolls.push(jersey(5))
+  (entered.tolerance_mm, entered.max_stack_layers) = (4, 12)
+  entered.pieces = [entered.pieces[1]]
+  with_job("", () => {
+    (advice, rows) = advice_and_rows(entered)
+    expect advice[..2] == [
+      "Stack height: up to 5 layers, in 6 stacks",
+      "Resting time: 47 h from when a stack's top layer is laid",
+    ]
+    expect rows.chunks_by(row => row.stack).map(stack => stack.size) == [5, 5, 5, 2, 2, 1]
+    expect rows[10..].map(row => row.shrinkage_mm)
+      == [-0.6, 1.5, 2.1, 2.6, 2.7, 1.3, 4.0, 1.3, 4.0, 2.7]
+  })
+}
