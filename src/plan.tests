@@ -46,23 +46,42 @@ test "there's no wait if friction holds too much stretch, or if time is too shor
   expect plan.heights() == [3] and plan.ready is none
 }
 
-// This forecasts every split in full, and looks at every number.
-fn plain_choice(model: Model, roll_layers: [Size], limit: Millimeters) -> (Split, Int)? {
-  var best: (Split, Int)? = none
-  for split in splits.candidates(roll_layers, model.job.max_stack_layers) {
-    var wait: Int? = none
-    for cut in model.forecast(split) {
-      is_good = cut.layers.all(layer => layer.shrinkage.all(mm => mm.abs() <= limit))
-      wait = if is_good { wait else cut.minutes } else { none }
-    }
-
-    minutes = wait else continue
-    cost = (split.stacks.size, minutes)
-    is_better = best.map(((other, longer)) => cost < (other.stacks.size, longer)) else true
-    if is_better { best = (split, minutes) }
+// This forecasts the split in full, and looks at every number.
+fn plain_wait(model: Model, split: Split) -> Int? {
+  limit = model.job.tolerance_mm
+  var wait: Int? = none
+  for cut in model.forecast(split) {
+    is_good = cut.layers.all(layer => layer.shrinkage.all(mm => mm.abs() <= limit))
+    wait = if is_good { wait else cut.minutes } else { none }
   }
 
-  best
+  wait
+}
+
+// Each roll is a job by itself, which is tried in one stack, then in two, and so on.
+fn plain_own_split(job: Job) -> Split? {
+  var heights = List<Size>()
+  for roll in job.rolls {
+    alone = Model(Job { ..job, rolls: [roll] })
+    ways = List.filled_by(roll.layers, fewer => {
+      List.filled_by(fewer + 1, at => Size((roll.layers + fewer - at) / (fewer + 1)))
+    })
+
+    heights.extend(try ways.first_where(way => {
+      way[0] <= job.max_stack_layers and plain_wait(alone, splits.evenly(way, way[0])) is not none
+    }))
+  }
+
+  splits.evenly(heights, job.max_stack_layers)
+}
+
+fn plain_choice(model: Model) -> (Split, Int)? {
+  roll_layers = model.job.rolls.map(roll => Size(roll.layers))
+  var tried = splits.candidates(roll_layers, model.job.max_stack_layers)
+  if plain_own_split(model.job) is some(own) { tried.push(own) }
+
+  working = tried.filter_map(split => (split, try plain_wait(model, split)))
+  working.min_by(((split, minutes)) => (split.stacks.size, minutes))
 }
 
 test "the plan is the one that trying every split gives" {
@@ -71,8 +90,7 @@ test "the plan is the one that trying every split gives" {
   rolls = [roll_json("navy", navy, jersey_test), roll_json("gray", gray, stable_test)]
   model = model_of(job_json(rolls).replace(`"tolerance_mm": 4`, "\"tolerance_mm\": {limit}"))
   plan = recommend(model)
-  expect plan.wait().map(minutes => (plan.split, minutes))
-    == plain_choice(model, [navy, gray], Millimeters(limit))
+  expect plan.wait().map(minutes => (plan.split, minutes)) == plain_choice(model)
 }
 
 // Two or three rolls, some of which are far harder to rest than others.
@@ -92,8 +110,19 @@ test "so is the plan for any order" {
   var rng = random.new(u32(each(0..40)))
   model = Model(any_order(edit rng))
   plan = recommend(model)
-  expect plan.wait().map(minutes => (plan.split, minutes))
-    == plain_choice(model, model.job.rolls.map(roll => Size(roll.layers)), model.job.tolerance_mm)
+  expect plan.wait().map(minutes => (plan.split, minutes)) == plain_choice(model)
+}
+
+test "an order never takes more stacks than its rolls would as jobs of their own" (seed: u32) {
+  set_time_limit(120s)
+  var rng = random.new(seed)
+  job = any_order(edit rng)
+  apart = job.rolls.map(roll => recommend(Model(Job { ..job, rolls: [roll] })))
+  if apart.any(alone => alone.ready is none) { return }
+
+  whole = recommend(Model(job))
+  expect whole.ready is not none
+    and whole.split.stacks.size <= apart.sum(alone => alone.split.stacks.size)
 }
 
 test "the forces balance at the far ends of the ranges" {
