@@ -21,7 +21,9 @@
 - A stack has to be within tolerance at the longest wait, even if it is for hours before that. So raising `max_wait_hours` can give lower stacks, or none.
 - The waits that are tried are 5 min apart up to 1 h, 15 min up to 4 h, 30 min up to 12 h, 1 h up to 2 days, 4 h up to a week, and then a day. The longest wait is always one of them.
 - Without `--schedule`, one wait covers every stack. Each stack has a table to itself, and its wait starts when its own top layer is laid.
-- For each height, two splits are tried: the whole order in even stacks, and each roll in even stacks of its own. Layers are never reordered. Without `--schedule`, of two splits with as many stacks and the same wait, the one that was made for the greater height wins, and then the one that stacks rolls together.
+- For each height, two splits are tried: the whole order in even stacks, and each roll in even stacks of its own. Layers are never reordered.
+- Without `--schedule`, one more split is tried: the rolls apart, each in the fewest even stacks that work for it. If some roll has none, there's no such split.
+- Without `--schedule`, of two splits with as many stacks and the same wait, the one that was made for the greater height wins, and then the one that stacks rolls together. The split with each roll's own height comes last.
 - Shrinkage is rounded away from zero to 0.1 mm before it's compared with the tolerance. There's no safety margin: a piece that's exactly at its tolerance passes.
 - A piece's place is on the table, not on the fabric. If a layer's end draws in from under a piece, the missing length counts as shrinkage.
 - If nothing works, the report names each piece that fails even in a single layer. It then shows the split with the fewest stacks after the longest wait, and the advice says that this isn't a recommendation.
@@ -40,7 +42,7 @@
 - A bad room is always refused, and with `--schedule` so is a missing one. Times are written exactly as HH:MM. A `room`, a `start` or a `days_off` of `null` counts as left out, and so does an empty `days_off`.
 - `days_off` has whole day numbers from 1 to 366, in any order. Any other entry, or a day that's given twice, makes a bad room, and the refusal names `days_off`.
 - A stack's need is the shortest tried wait at which it's within tolerance, and stays so at every longer one up to `max_wait_hours`. A split is safe if all its stacks have needs.
-- The usual splits are tried, and one more for each tried wait: the rolls apart, each in the fewest even stacks whose needs are all at most that wait. A wait that some roll can't meet adds no split.
+- The two splits for each height are tried, and one more for each tried wait: the rolls apart, each in the fewest even stacks whose needs are all at most that wait. A wait that some roll can't meet adds no split.
 - There's one spreader and one cutter. Each spreading and each cut lies within one working day's opening hours. One thing may begin at the minute when another ends.
 - Days off keep their numbers, and every day after day 366 is a working day. If day 1 is off, work may begin when the room opens on the first working day, whatever `start` says.
 - Spreading takes the layers times `minutes_per_layer`, rounded up to a whole minute. That's worked out in decimals, so 10 layers at 1.1 take 11 min.

@@ -90,7 +90,7 @@ The proofs are about the answer that the program works out, and "within toleranc
 **Proved without `--schedule`:**
 - **The wait is safe for the recommended stacks.** Every piece in every layer is within tolerance after that wait, and after each longer one up to `max_wait_hours`.
 - **No shorter wait is safe for those stacks.** A split with more stacks may be ready sooner.
-- **No split that's tried works with fewer stacks, or with as many and a shorter wait.** Every height limit up to `max_stack_layers` is tried twice: with rolls sharing stacks, and with each roll in stacks of its own.
+- **No split that's tried works with fewer stacks, or with as many and a shorter wait.** Every height limit up to `max_stack_layers` is tried twice: with rolls sharing stacks, and with each roll in stacks of its own. So are the rolls apart, each under the greatest limit that works for it.
 - **If none of those splits works, you're told so,** and only then. The advice begins "No stack height" and says that the figures aren't a recommendation, and the exit code isn't 0.
 
 **Proved of a schedule:**

@@ -1,6 +1,7 @@
 // Chooses the stacks and the wait.
 import ./job { Job, Millimeters, Piece }
 import ./model { Cut, CutLayer, Model, is_rising }
+import ./own_heights { is_own_split }
 import ./search { Search }
 import ./split as splits { Split, Stack }
 
@@ -129,13 +130,13 @@ pub fn recommend(model: Model) -> Plan {
 
   // The split is one of those that are tried. If any of them has a safe wait, there's a
   // recommendation with fewer stacks, or with as many and no longer a wait.
-  spec tried =
+  spec usual =
     splits.candidates(model.job.rolls.map(roll => Size(roll.layers)), model.job.max_stack_layers)
-  claim if succeeds { tried.has(result.split) }
+  claim if succeeds { usual.has(result.split) or is_own_split(model, result.split) }
   claim if succeeds {
-    every other in tried {
+    every other: Split {
       every minutes in model.waits {
-        if is_safe(model, other, minutes) {
+        if (usual.has(other) or is_own_split(model, other)) and is_safe(model, other, minutes) {
           result.ready is not none
             and (result.split.stacks.size, result.shown_cut().minutes)
               <= (other.stacks.size, minutes)
@@ -144,9 +145,10 @@ pub fn recommend(model: Model) -> Plan {
     }
   }
 
-  var search = Search(model)
-  best = search.best()
-  split = best?.split else splits.evenly([model.layer_rolls.size], model.job.max_stack_layers)
+  var search = Search()
+  best = search.best(model)
+  roll_layers = model.job.rolls.map(roll => Size(roll.layers))
+  split = best?.split else splits.candidates(roll_layers, model.job.max_stack_layers)[0]
   cuts = model.forecast(split)
   prove every wait, cut in cuts {
     is_within_tolerance(model.job, cut) == split_holds(model, split, wait)

@@ -1,12 +1,12 @@
 // Chooses the split that the room can finish soonest.
 import parallel
 import ./booking { Booking, Task }
-import ./job { Roll }
 import ./model { Cut, Model }
 import ./needs { Needs }
+import ./own_heights { is_own_height, is_own_split, works_at }
 import ./plan
 import ./room { Room }
-import ./split as splits { Split, Stack }
+import ./split as splits { Split }
 
 // There's a task and a booking for each of the split's stacks.
 pub data Schedule { split: Split, tasks: List<Task>, bookings: List<Booking> }
@@ -70,6 +70,14 @@ pub fn choose(model: Model, room: Room) -> Outcome {
     }
   }
 
+  claim if succeeds {
+    every own: Split {
+      if is_own_split(model, own) {
+        is_no_worse(result, model, room, Needs(model, usual).tasks(model, own))
+      }
+    }
+  }
+
   // So the order is never finished later than with the stacks that are recommended without one.
   claim if succeeds and plan.recommend(model) returns recommended {
     is_no_worse(result, model, room, Needs(model, usual).tasks(model, recommended.split))
@@ -80,7 +88,16 @@ pub fn choose(model: Model, room: Room) -> Outcome {
 
   // These splits keep the rolls apart at every height, so the others have no new kind of stack.
   known = Needs(model, tried)
-  for split in splits_by_wait(model, known) { tried.push_unique(split) }
+  by_wait = splits_by_wait(model, known)
+  for done, split in by_wait {
+    invariant every earlier in 0..done { tried.has(by_wait[earlier]) }
+
+    tried.push_unique(split)
+  }
+
+  prove every own: Split {
+    if is_own_split(model, own) { tried.has(own) }
+  }
 
   var best: Outcome = :none_safe
   for done, split in tried {
@@ -146,72 +163,98 @@ fn Schedule.is_better_than(self, other: Schedule) -> Bool {
   stacks.map(stack => stack.height()) > others.map(stack => stack.height())
 }
 
-// A safe way to stack one roll by itself, with the longest need of those stacks.
-data RollSplit { split: Split, need: Int }
-
-spec fn are_choices_for(choices: [List<RollSplit>], rolls: [Roll], max_height: Int) -> Bool {
-  choices.size == rolls.size and every index, roll in rolls {
-    every choice in choices[index] { choice.split.fits(roll.layers, max_height) }
-  }
+// There's an entry for each of the roll's height limits, from 1 up. Just those that work are met by
+// the longest wait.
+spec fn are_needs_of(roll_needs: [Int?], model: Model, roll: Int) -> Bool {
+  0 <= roll < model.job.rolls.size
+    and roll_needs.size == min(model.job.rolls[roll].layers, model.job.max_stack_layers)
+    and every height in 1..=roll_needs.size {
+      is_met_by(roll_needs[height - 1], model.job.max_wait_hours * 60)
+        == works_at(model, roll, height)
+    }
 }
+
+fn is_met_by(need: Int?, wait: Int) -> Bool { need is some(minutes) and minutes <= wait }
 
 // For each wait that all the rolls can meet, the rolls apart, each in the fewest stacks that do.
 fn splits_by_wait(model: Model, known: Needs) -> List<Split> {
+  proved require known.are_for(model)
+
   claim every split in result {
     split.fits(model.job.rolls.sum(roll => roll.layers), model.job.max_stack_layers)
   }
 
-  var choices = List<List<RollSplit>>(), start = 0
+  claim every own: Split {
+    if is_own_split(model, own) { result.has(own) }
+  }
+
+  var by_roll = List<List<Int?>>()
   for done, roll in model.job.rolls {
-    invariant are_choices_for(choices, model.job.rolls[..done], model.job.max_stack_layers)
+    invariant by_roll.size == done
+    invariant every index, roll_needs in by_roll { are_needs_of(roll_needs, model, index) }
 
-    alone = splits.candidates([roll.layers], model.job.max_stack_layers)
-    choices.push(alone.filter_map(split => {
-      RollSplit { split, need: try longest_need(model, known, split, start) }
-    }))
-
-    start += roll.layers
+    top = min(roll.layers, model.job.max_stack_layers)
+    by_roll.push(List.filled_by(top, below => longest_need(model, known, done, below + 1)))
   }
 
   var found = List<Split>()
-  for wait in model.waits {
-    if ready_by(choices, wait) is some(split) { found.push_unique(split) }
+  for done, wait in model.waits {
+    invariant every own: Split {
+      if done == model.waits.size and is_own_split(model, own) { found.has(own) }
+    }
+
+    if ready_by(model, by_roll, wait) is some(split) { found.push_unique(split) }
   }
 
   found
 }
 
-// The split is of one roll, whose first layer is the order's layer `start`.
-fn longest_need(model: Model, known: Needs, split: Split, start: Size) -> Int? {
+// The wait that all of the roll's even stacks need, under this height limit.
+fn longest_need(model: Model, known: Needs, roll: Size, height: Size) -> Int? {
+  claim if known.are_for(model) {
+    is_met_by(result, model.job.max_wait_hours * 60) == works_at(model, roll, height)
+  }
+
   var longest = 0
-  for stack in split.stacks {
-    need = try known.of(model, Stack { start: start + stack.start, end: start + stack.end }).need
-    longest = max(longest, need)
+  for stack in own_heights.stacks_of(model, roll, height) {
+    longest = max(longest, try known.of(model, stack).need)
   }
 
   longest
 }
 
-// Each roll's choices have the fewest stacks first.
-fn ready_by(choices: [List<RollSplit>], wait: Int) -> Split? {
-  claim every rolls: List<Roll>, max_height: Int {
-    if are_choices_for(choices, rolls, max_height) and result is some(split) {
-      split.fits(rolls.sum(roll => roll.layers), max_height)
-    }
+// The greatest limit that meets the wait gives a roll its fewest stacks.
+fn ready_by(model: Model, by_roll: [List<Int?>], wait: Int) -> Split? {
+  proved require by_roll.size == model.job.rolls.size
+  proved require every roll, roll_needs in by_roll { are_needs_of(roll_needs, model, roll) }
+
+  spec is_longest = wait == model.job.max_wait_hours * 60
+  claim if result is some(split) {
+    split.fits(model.job.rolls.sum(roll => roll.layers), model.job.max_stack_layers)
   }
 
-  var whole = Split.new()
-  for done, of_roll in choices {
-    invariant every rolls: List<Roll>, max_height: Int {
-      if are_choices_for(choices, rolls, max_height) {
-        whole.fits(rolls[..done].sum(roll => roll.layers), max_height)
-      }
-    }
-
-    fewest = try of_roll.first_where(choice => choice.need <= wait)
-    whole.append(fewest.split)
+  claim every own: Split {
+    if is_longest and is_own_split(model, own) { result == own }
   }
 
+  var heights = List<Size>()
+  for roll, roll_needs in by_roll {
+    invariant heights.size == roll
+    invariant every height in heights { 1 <= height <= model.job.max_stack_layers }
+    invariant every done, height in heights {
+      if is_longest { is_own_height(model, done, height) }
+    }
+
+    below = roll_needs.find_last_where(need => is_met_by(need, wait)) else {
+      proof if is_longest { own_heights.needs_each_roll(model, roll) }
+      return none
+    }
+
+    heights.push(below + 1)
+  }
+
+  whole = splits.apart(model.job.rolls.map(roll => Size(roll.layers)), heights)
+  proof if is_longest { own_heights.is_the_only_one(model, heights, whole) }
   whole
 }
 

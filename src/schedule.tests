@@ -2,6 +2,7 @@ import random
 import ./diary { booked_by_hand }
 import ./job as jobs { Job, Meters, Millimeters }
 import ./room { ClockTime }
+import ./split { Stack }
 import ./samples { any_days_off, job_json, roll_json, stable_test, with_room }
 
 fn outcome_of(job: Job) -> Outcome { choose(Model(job), job.room else panic("it has a room")) }

@@ -1,12 +1,16 @@
 // Finds the best split for one wait to cover, and simulates few stacks on the way.
-import ./model { Model }
+import ./model { Model, layers_of }
+import ./own_heights { is_own_height, is_own_split, works_at }
 import ./plan { is_need, is_safe, is_safe_stack }
 import ./split as splits { Split, Stack }
 
 // A stack's need depends only on the rolls that its layers come from, and many stacks have the same
 // ones. So each kind is simulated once.
-pub type Search { pub readonly model: read Model, needs: Map<List<Size>, Int?> }
-  claim every rolls, need in @needs { is_need(@model, rolls, need) }
+pub type Search { needs: Map<List<Size>, Int?> }
+
+pub spec fn Search.is_for(self, model: Model) -> Bool {
+  every rolls, need in @needs { is_need(model, rolls, need) }
+}
 
 // A split that works, and its shortest safe wait.
 pub data Choice { split: Split, need: Int }
@@ -28,48 +32,142 @@ spec fn is_split_need(model: Model, split: Split, need: Int?) -> Bool {
   }
 }
 
-pub fn Search.new(model: Model) -> Search {
-  claim identical(result.model, model)
+pub fn Search.new() -> Search {
+  claim every model: Model { result.is_for(model) }
 
-  Search { model, needs: Map() }
+  Search { needs: Map() }
 }
 
 // This is none if no split works.
-pub fn Search.best(edit self) -> Choice? {
-  spec job = (old @model).job
+pub fn Search.best(edit self, model: Model) -> Choice? {
+  proved require @is_for(model)
+
+  spec job = model.job
   spec usual = splits.candidates(job.rolls.map(roll => Size(roll.layers)), job.max_stack_layers)
+  claim @is_for(model)
   claim if succeeds and result is some(best) {
-    usual.has(best.split) and is_safe(old @model, best.split, best.need)
+    (usual.has(best.split) or is_own_split(model, best.split))
+      and best.split.fits(layers_of(job.rolls), job.max_stack_layers)
+      and is_safe(model, best.split, best.need)
   }
 
   claim if succeeds {
-    every other in usual { is_as_good(old @model, result, other) }
+    every other in usual { is_as_good(model, result, other) }
   }
 
-  roll_layers = @model.job.rolls.map(roll => Size(roll.layers))
-  @best_of(splits.candidates(roll_layers, @model.job.max_stack_layers))
+  claim if succeeds {
+    every own: Split {
+      if is_own_split(model, own) { is_as_good(model, result, own) }
+    }
+  }
+
+  roll_layers = model.job.rolls.map(roll => Size(roll.layers))
+  var tried = splits.candidates(roll_layers, model.job.max_stack_layers)
+
+  // The rolls apart take at least this many stacks. If fewer work, no roll needs simulating alone.
+  least_apart = splits.evenly(roll_layers, model.job.max_stack_layers).stacks.size
+  proof own_heights.keeps_to_limit(model)
+  if @best_of(model, tried.filter(split => split.stacks.size < least_apart)) is some(best) {
+    return best
+  }
+
+  // The sort is stable, so this split comes last among those with as many stacks.
+  if @rolls_apart(model) is some(own) { tried.push(own) }
+  @best_of(model, tried.sorted_by(split => split.stacks.size))
+}
+
+// Each roll in the fewest even stacks that work for it, or none if some roll has no such stacks.
+fn Search.rolls_apart(edit self, model: Model) -> Split? {
+  proved require @is_for(model)
+
+  claim @is_for(model)
+  claim if succeeds and result is some(own) { is_own_split(model, own) }
+  claim if succeeds {
+    every own: Split {
+      if is_own_split(model, own) { result == own }
+    }
+  }
+
+  var heights = List<Size>()
+  for roll in 0..model.job.rolls.size {
+    invariant @is_for(model) and heights.size == roll
+    invariant every done in 0..roll { is_own_height(model, done, heights[done]) }
+
+    heights.push(try @own_height(model, roll))
+    prove every done in 0..=roll { is_own_height(model, done, heights[done]) } by {
+      if done == roll {
+        own_heights.is_the_same(model, roll, heights[roll], done, heights[done])
+      }
+    }
+  }
+
+  whole = splits.apart(model.job.rolls.map(roll => Size(roll.layers)), heights)
+  proof own_heights.is_the_only_one(model, heights, whole)
+  whole
+}
+
+fn Search.own_height(edit self, model: Model, roll: Size) -> Size? {
+  proved require @is_for(model) and roll < model.job.rolls.size
+
+  claim @is_for(model)
+  claim if succeeds and result is some(height) { is_own_height(model, roll, height) }
+  claim if succeeds and result is none {
+    every own: Split { not is_own_split(model, own) }
+  }
+
+  top = min(model.job.rolls[roll].layers, model.job.max_stack_layers)
+  for height in reverse 1..top + 1 {
+    invariant @is_for(model)
+    invariant every higher in height..=top { not works_at(model, roll, higher) }
+
+    if @works(model, roll, height) { return height }
+  }
+
+  proof own_heights.needs_each_roll(model, roll)
+  none
+}
+
+fn Search.works(edit self, model: Model, roll: Size, height: Size) -> Bool {
+  proved require @is_for(model) and roll < model.job.rolls.size
+
+  claim @is_for(model)
+  claim if succeeds { result == works_at(model, roll, height) }
+
+  stacks = own_heights.stacks_of(model, roll, height)
+  for done, stack in stacks {
+    invariant @is_for(model) and every earlier in 0..done {
+      is_safe_stack(model, model.rolls_in(stacks[earlier]), model.job.max_wait_hours * 60)
+    }
+
+    if @stack_need(model, stack) is none { return false }
+  }
+
+  true
 }
 
 // The fewest stacks win, then the shortest wait, and then the split that's listed first. A split
 // with more stacks than one before it that works isn't simulated.
-fn Search.best_of(edit self, tried: [Split]) -> Choice? {
+fn Search.best_of(edit self, model: Model, tried: [Split]) -> Choice? {
+  proved require @is_for(model)
+
+  claim @is_for(model)
   claim if succeeds and result is some(best) { tried.has(best.split) }
-  claim if succeeds and result is some(best) { is_safe(@model, best.split, best.need) }
+  claim if succeeds and result is some(best) { is_safe(model, best.split, best.need) }
   claim if succeeds {
-    every other in tried { is_as_good(@model, result, other) }
+    every other in tried { is_as_good(model, result, other) }
   }
 
   var best: Choice? = none
   for done, split in tried {
-    invariant identical(@model, old @model)
+    invariant @is_for(model)
     invariant if best is some(so_far) {
-      tried.has(so_far.split) and is_safe(@model, so_far.split, so_far.need)
+      tried.has(so_far.split) and is_safe(model, so_far.split, so_far.need)
     }
 
-    invariant every earlier in 0..done { is_as_good(@model, best, tried[earlier]) }
+    invariant every earlier in 0..done { is_as_good(model, best, tried[earlier]) }
 
     if best is some(so_far) and so_far.split.stacks.size < split.stacks.size { continue }
-    next = Choice { split, need: @split_need(split) else continue }
+    next = Choice { split, need: @split_need(model, split) else continue }
     if best is some(so_far) and so_far.cost() <= next.cost() { continue }
     best = next
   }
@@ -79,26 +177,32 @@ fn Search.best_of(edit self, tried: [Split]) -> Choice? {
 
 fn Choice.cost(self) -> (Int, Int) { (@split.stacks.size, @need) }
 
-fn Search.split_need(edit self, split: Split) -> Int? {
-  claim if succeeds { is_split_need(@model, split, result) }
+fn Search.split_need(edit self, model: Model, split: Split) -> Int? {
+  proved require @is_for(model)
 
-  var longest = @model.waits[0]
+  claim @is_for(model)
+  claim if succeeds { is_split_need(model, split, result) }
+
+  var longest = model.waits[0]
   for done, stack in split.stacks {
-    invariant @model.waits.has(longest) and every minutes in @model.waits {
+    invariant model.waits.has(longest) and every minutes in model.waits {
       (longest <= minutes) == every earlier in split.stacks[..done] {
-        is_safe_stack(@model, @model.rolls_in(earlier), minutes)
+        is_safe_stack(model, model.rolls_in(earlier), minutes)
       }
     }
 
-    longest = max(longest, try @stack_need(stack))
+    longest = max(longest, try @stack_need(model, stack))
   }
 
   longest
 }
 
-fn Search.stack_need(edit self, stack: Stack) -> Int? {
-  claim if succeeds { is_need(@model, @model.rolls_in(stack), result) }
+fn Search.stack_need(edit self, model: Model, stack: Stack) -> Int? {
+  proved require @is_for(model)
 
-  rolls = @model.layer_rolls[stack.start..stack.end]
-  @needs.get_or_insert_by(rolls, () => plan.need_of(@model, stack))
+  claim @is_for(model)
+  claim if succeeds { is_need(model, model.rolls_in(stack), result) }
+
+  rolls = model.layer_rolls[stack.start..stack.end]
+  @needs.get_or_insert_by(rolls, () => plan.need_of(model, stack))
 }

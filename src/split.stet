@@ -20,8 +20,6 @@ pub spec fn layers_before(stacks: [Stack], index: Int) -> Int {
   if 0 < index <= stacks.size { stacks[index - 1].end } else { 0 }
 }
 
-pub fn Split.new() -> Split { Split {} }
-
 pub fn Split.tallest(self) -> Int {
   claim every stack in @stacks { stack.end - stack.start <= result }
   claim @stacks.is_empty() or any stack in @stacks { stack.end - stack.start == result }
@@ -38,7 +36,7 @@ pub spec fn Split.fits(self, layer_count: Int, max_height: Int) -> Bool {
 pub fn candidates(roll_layers: [Size], max_height: Size) -> List<Split> {
   require max_height >= 1
 
-  claim result.has(evenly([roll_layers.sum()], max_height))
+  claim not result.is_empty()
   claim every split in result { split.fits(roll_layers.sum(), max_height) }
   claim every later in 0..result.size {
     every earlier in 0..later { result[earlier].stacks.size <= result[later].stacks.size }
@@ -94,9 +92,43 @@ spec fn is_in_one_run(stack: Stack, runs: [Size]) -> Bool {
   }
 }
 
+// Divides each run evenly, under a height limit of its own.
+pub fn apart(runs: [Size], heights: [Size]) -> Split {
+  require heights.size == runs.size, heights.all(height => height >= 1)
+
+  claim result.stacks.size == range_list(0, runs.size).sum(at => runs[at].ceil_div(heights[at]))
+  claim every limit: Size {
+    if limit >= 1 and every height in heights { height <= limit } {
+      result.fits(runs.sum(), limit) and result.stacks.size >= runs.sum(run => run.ceil_div(limit))
+    }
+  }
+
+  var whole = Split {}
+  for done, run in runs {
+    invariant whole.stacks.size == range_list(0, done).sum(at => runs[at].ceil_div(heights[at]))
+    invariant every limit: Size {
+      if limit >= 1 and every height in heights { height <= limit } {
+        whole.fits(runs[..done].sum(), limit)
+      }
+    }
+
+    invariant every limit: Size {
+      if limit >= 1 and every height in heights { height <= limit } {
+        whole.stacks.size >= runs[..done].sum(earlier => earlier.ceil_div(limit))
+      }
+    }
+
+    proof lower_takes_more(run, heights[done])
+    whole.append(evenly([run], heights[done]))
+  }
+
+  whole
+}
+
 // Adds the stacks of another split, for the layers that come next in the order.
-pub fn Split.append(edit self, next: Split) {
+fn Split.append(edit self, next: Split) {
   claim @layer_count == old @layer_count + next.layer_count
+  claim @stacks.size == old @stacks.size + next.stacks.size
   claim every limit: Int {
     if (old self).fits(old @layer_count, limit) and next.fits(next.layer_count, limit) {
       @fits(@layer_count, limit)
@@ -116,4 +148,12 @@ fn Split.add_stack(edit self, height: Size) {
   end = @layer_count + height
   @stacks.push(Stack { start: @layer_count, end })
   @layer_count = end
+}
+
+proof fn lower_takes_more(layers: Size, height: Size) {
+  require height >= 1
+
+  claim every limit: Size {
+    if height <= limit { layers.ceil_div(limit) <= layers.ceil_div(height) }
+  }
 }

@@ -18,6 +18,10 @@ test "an appended split's stacks follow those that are there" {
   expect split.heights() == [3, 2, 1, 1, 1] and split.layer_count == 8
 }
 
+test "each run can have a height limit of its own" {
+  expect apart([5, 7, 2], [2, 4, 9]).heights() == [2, 2, 1, 4, 3, 2]
+}
+
 type Few = Int where 1 <= it <= 20
 
 test "every split has each layer once, in order" (rolls: [Few; 3], max_height: Few) {
