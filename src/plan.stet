@@ -145,7 +145,7 @@ pub fn recommend(model: Model) -> Plan {
     }
   }
 
-  var search = Search()
+  var search = Search(model)
   best = search.best(model)
   roll_layers = model.job.rolls.map(roll => Size(roll.layers))
   split = best?.split else splits.candidates(roll_layers, model.job.max_stack_layers)[0]

@@ -4,12 +4,20 @@ import ./own_heights { is_own_height, is_own_split, works_at }
 import ./plan { is_need, is_safe, is_safe_stack }
 import ./split as splits { Split, Stack }
 
-// A stack's need depends only on the rolls that its layers come from, and many stacks have the same
-// ones. So each kind is simulated once.
-pub type Search { needs: Map<List<Size>, Int?> }
+pub type Search {
+  // A stack's need depends only on the rolls that its layers come from, and many stacks have the
+  // same ones. So each kind is simulated once.
+  needs: Map<List<Size>, Int?>,
+
+  // One stack that fails rules out its split, so the hardest rolls are tried first. A roll's
+  // hardness starts as its stretch, which is at most 1, and gains 1 whenever a stack with it fails.
+  // This changes only how soon the answer is found.
+  hardness: List<F64>,
+}
 
 pub spec fn Search.is_for(self, model: Model) -> Bool {
-  every rolls, need in @needs { is_need(model, rolls, need) }
+  @hardness.size == model.job.rolls.size
+    and every rolls, need in @needs { is_need(model, rolls, need) }
 }
 
 // A split that works, and its shortest safe wait.
@@ -32,10 +40,11 @@ spec fn is_split_need(model: Model, split: Split, need: Int?) -> Bool {
   }
 }
 
-pub fn Search.new() -> Search {
-  claim every model: Model { result.is_for(model) }
+pub fn Search.new(model: Model) -> Search {
+  claim result.is_for(model)
 
-  Search { needs: Map() }
+  tension = model.job.spreading_tension_n_per_m
+  Search { needs: Map(), hardness: model.cloths.map(cloth => cloth.fabric.settled_strain(tension)) }
 }
 
 // This is none if no split works.
@@ -87,6 +96,11 @@ fn Search.rolls_apart(edit self, model: Model) -> Split? {
       if is_own_split(model, own) { result == own }
     }
   }
+
+  // One roll with no height is enough, so they're simulated hardest first. The next loop then only
+  // looks up what was found.
+  rolls = List.filled_by(model.job.rolls.size, roll => Size(roll))
+  for roll in rolls.sorted_by(roll => -@hardness[roll]) { _ = try @own_height(model, roll) }
 
   var heights = List<Size>()
   for roll in 0..model.job.rolls.size {
@@ -184,9 +198,10 @@ fn Search.split_need(edit self, model: Model, split: Split) -> Int? {
   claim if succeeds { is_split_need(model, split, result) }
 
   var longest = model.waits[0]
-  for done, stack in split.stacks {
+  stacks = split.stacks.sorted_by(stack => -@hardest_in(model, stack))
+  for done, stack in stacks {
     invariant model.waits.has(longest) and every minutes in model.waits {
-      (longest <= minutes) == every earlier in split.stacks[..done] {
+      (longest <= minutes) == every earlier in stacks[..done] {
         is_safe_stack(model, model.rolls_in(earlier), minutes)
       }
     }
@@ -204,5 +219,15 @@ fn Search.stack_need(edit self, model: Model, stack: Stack) -> Int? {
   claim if succeeds { is_need(model, model.rolls_in(stack), result) }
 
   rolls = model.layer_rolls[stack.start..stack.end]
-  @needs.get_or_insert_by(rolls, () => plan.need_of(model, stack))
+  need = @needs.get_or_insert_by(rolls, () => plan.need_of(model, stack))
+  if need is none {
+    for run in rolls.chunks_by(roll => roll) { @hardness[run[0]] += 1.0 }
+  }
+
+  need
+}
+
+fn Search.hardest_in(self, model: Model, stack: Stack) -> F64 {
+  rolls = model.layer_rolls[stack.start..stack.end]
+  rolls.map(roll => @hardness[roll]).max() else panic("a stack has a layer")
 }

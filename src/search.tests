@@ -11,8 +11,9 @@ fn order_of(rolls: [Text], tolerance_mm: Int) -> Job {
 
 // The choice, and the layers that were simulated for it. Nearly all of the time goes into those.
 fn searched(job: Job) -> (Choice?, Int) {
-  var search = Search()
-  best = search.best(Model(job))
+  model = Model(job)
+  var search = Search(model)
+  best = search.best(model)
   (best, search.needs.keys().sum(rolls => rolls.size))
 }
 
