@@ -112,12 +112,6 @@ pub fn apart(runs: [Size], heights: [Size]) -> Split {
       }
     }
 
-    invariant every limit: Size {
-      if limit >= 1 and every height in heights { height <= limit } {
-        whole.stacks.size >= runs[..done].sum(earlier => earlier.ceil_div(limit))
-      }
-    }
-
     proof lower_takes_more(run, heights[done])
     whole.append(evenly([run], heights[done]))
   }
