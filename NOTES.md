@@ -1,7 +1,7 @@
 # Notes
 
 ## Open questions
-- **What should happen to a stack that would spoil over the days off?** A stack can be within tolerance at `max_wait_hours` and out of it later, as when a layer's end creeps in from under a piece. The ticket would allow that rest, but rule 7 doesn't. So it isn't booked, and the stack gets the earliest booking that's safe, which may mean an empty table over the weekend, or no schedule. The schedule doesn't say that this was why.
+None.
 
 ## Rules that must always hold
 1. If I spread the stacks and wait as long as I'm told, every piece in every layer is within tolerance in the model. It still is at each later wait that's tried, up to my longest.
@@ -49,6 +49,7 @@
 - A rest runs from the end of spreading to the start of cutting, overnight and through days off too. The printed rest, the warnings and the CSV all go by that whole time. A stack holds its table until its cut ends.
 - A rest up to `max_wait_hours` is a tried wait, no shorter than the need.
 - A rest may run past `max_wait_hours` by up to 24 h for each day off between its spreading and its cut. It's then a whole number of hours up to 2 days, a multiple of 4 h up to a week, and whole days after that, wherever the limit falls. The stack has to be within tolerance after that very rest, but needn't be after the other rests past the limit.
+- A late rest that would spoil a stack isn't booked. The stack gets the earliest booking that's safe, which may mean an empty table over the weekend, or no schedule. The schedule doesn't say why.
 - Stacks are booked in order, and no booking is moved. Each starts at the earliest minute, once the previous one is spread, at which a table is free and its cut can be booked. It takes the lowest-numbered free table and the earliest such cut, so cuts may come out of order.
 - The split whose last cut ends soonest wins. Ties go to fewer stacks, and then to the higher stack where they first differ.
 - The warnings follow the stacks, roll by roll: a poor fit first, then the long gaps in its readings, and then each different rest of that roll that's outside its readings, shortest first.

@@ -25,9 +25,9 @@ The report begins like this, and goes on with tables by layer and by wait.
     sleeve       16        5.0    1.6         10
     neckband     16        3.0    0.9          5
 
-The wait holds for the stacks that are listed. Other stacks can spoil pieces even if they're no higher.
+The wait holds for the stacks that are listed. Other stacks can spoil pieces even if they're no higher. Of the splits that work, you get the one with the fewest stacks, and then the shortest wait. Each roll can have a height of its own, so one hard roll doesn't lower the others' stacks.
 
-`--csv` prints a row for each cut piece, and puts the advice on standard error. A file name of `-` reads standard input. An order of 200 layers takes 10 to 25 seconds, and a stack of several hundred takes a minute or more.
+`--csv` prints a row for each cut piece, and puts the advice on standard error. A file name of `-` reads standard input. An order of 200 layers takes 10 to 25 seconds, and a stack of several hundred takes a minute or more. One of 1,200 layers in 60 rolls takes about half a minute, wherever its hardest roll lies.
 
 The exit code is 0 with a recommendation or a schedule, 1 if no height and wait work or no schedule fits the room's hours, 2 if the job is refused, 3 if output was lost, and 4 if the simulation failed.
 
@@ -66,7 +66,7 @@ Start from [examples/t-shirts.json](examples/t-shirts.json). Tensions are in new
 
 For a **recovery test**, mark two lines on a swatch, along the roll. Mark them at least 500 mm apart, since half a millimeter misread on a short swatch can change the plan. Hold it at a known `tension_n_per_m`, near the spreading tension, until it stops stretching, and measure `stretched_mm` between the marks. Let it lie loose, and take at least three `readings`, from about a minute to as long as you'd wait. `relaxed_mm` is the distance once it has stopped moving. Several tests of one roll are fitted together.
 
-Nobody can know what a swatch did between two readings, and a long gap can make the wait too short. So you're warned of each reading that's past 10 min and over 30 times as late as the roll's one before it, or is its first. That's a rule of thumb, and readings that pass it can still be too few.
+Nobody can know what a swatch did between two readings, and a long gap can make the wait too short. So you're warned if a roll's first reading is past 10 min, or if a later one is past 10 min and over 30 times as late as the one before it. That's a rule of thumb, and readings that pass it can still be too few.
 
 ## The model
 Each layer is a chain of 48 cells, made of springs and dampers that are fitted to its roll's tests. Layers are laid one at a time and let go at both ends. Each sticks to what's below it until the force exceeds the friction from the weight above, and then slips. So the ends recover first, the middle keeps some stretch however long it rests, and older or stiffer layers hold the others back.
@@ -103,7 +103,8 @@ The proofs are about the answer that the program works out, and "within toleranc
 **Only tested:**
 - The physics. The fit is tested against known fabrics and with several tests of one roll. Friction is tested against Coulomb's law at every joint of random stacks of mixed rolls. The simulation is tested against cases with exact answers, and against finer cells and steps.
 - Cuts between two of the waits that are tried. In eight jobs, pieces are within tolerance halfway between them. That isn't always so: one test has a job that's out by 0.05 mm a minute after its recommended wait.
-- The spacing of the waits, that stacks are even, and which of two splits with as many stacks and the same wait wins.
+- The spacing of the waits, that stacks are even, that a roll with a height of its own gets the very stacks that were tried for it, and which of two splits with as many stacks and the same wait wins. The choice is compared with a slow model, and with each roll as a job by itself.
+- Speed. A test counts the layers that are simulated as a hard roll moves through an order, and slow/hard_roll.sh times that at full size.
 - The report's tables and the CSV. For random jobs, the CSV's pieces and figures, the advice's list of stacks, the wait and the exit code are compared with stacks that the test lays itself.
 - A schedule's other rules: the time that spreading takes, the earliest start, table and cut, the steps of rests past `max_wait_hours` and that none that's allowed is overlooked, the split that's added for each wait, ties, and when none fits. Bookings and choices are compared with slow models of those rules.
 - A schedule's printed lines, warnings and CSV. For random jobs, the lines are read back, checked minute by minute for clashes, and compared with stacks that the test lays itself.
