@@ -1,4 +1,4 @@
-// A slow model of the ticket's booking rules, which shares no code with booking.stet.
+// A slow model of the booking rules in NOTES.md, which shares no code with booking.stet.
 import ./booking { Booking, Task }
 import ./room { Room }
 

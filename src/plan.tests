@@ -1,9 +1,9 @@
 import random
-import ./job as jobs
-import ./samples { jersey_test, job_json, roll_json, stable_test }
+import ./job { RecoveryTest }
+import ./samples {
+  heights_of, roll_with, small_job, stable_roll, stable_swatch, stretchy_roll, stretchy_swatch,
+}
 
-fn model_of(source: Str) -> Model { Model(jobs.read(source)) }
-fn Plan.heights(self) -> List<Int> { @split.stacks.map(stack => stack.height()) }
 fn Plan.wait(self) -> Int? { @ready.map(ready => @cuts[ready].minutes) }
 
 fn cuts_of(shrinkages: [Millimeters]) -> List<Cut> {
@@ -13,7 +13,7 @@ fn cuts_of(shrinkages: [Millimeters]) -> List<Cut> {
 }
 
 test "the wait is the first from which a piece stays within tolerance" {
-  job = jobs.read(job_json([roll_json("navy", 1)]))
+  job = small_job([stretchy_roll("navy", 1)])
   expect first_lasting(job, cuts_of([9, 4.1, 4, 3])) == 2
   expect first_lasting(job, cuts_of([9, 3, -4.1, -4])) == 3
   expect first_lasting(job, cuts_of([1, 1])) == 0
@@ -21,29 +21,26 @@ test "the wait is the first from which a piece stays within tolerance" {
 }
 
 test "a piece's own tolerance replaces the job's" {
-  source = job_json([roll_json("navy", 1)]).replace("0.75", `0.75, "tolerance_mm": 9`)
-  expect first_lasting(jobs.read(source), cuts_of([9.1, 9, 5])) == 1
+  var job = small_job([stretchy_roll("navy", 1)])
+  job.pieces[1].tolerance_mm = 9
+  expect first_lasting(job, cuts_of([9.1, 9, 5])) == 1
 }
 
 test "stable fabric is stacked as high as allowed, and cut at once" {
-  plan = recommend(model_of(job_json([roll_json("gray", 7, stable_test)])))
-  expect plan.heights() == [3, 2, 2] and plan.wait() == 5
+  plan = recommend(Model(small_job([stable_roll("gray", 7)])))
+  expect heights_of(plan.split) == [3, 2, 2] and plan.wait() == 5
 }
 
 test "rolls are kept apart when one would hold the other back" {
-  source = job_json([roll_json("navy", 1), roll_json("gray", 3, stable_test)])
-  plan = recommend(model_of(source))
-  expect plan.heights() == [1, 3] and plan.ready is not none
+  plan = recommend(Model(small_job([stretchy_roll("navy", 1), stable_roll("gray", 3)])))
+  expect heights_of(plan.split) == [1, 3] and plan.ready is not none
 }
 
 test "there's no wait if friction holds too much stretch, or if time is too short" {
-  (before, after) = each(
-    (`"rolls"`, `"table_friction": 1.5, "rolls"`),
-    (`"max_wait_hours": 12`, `"max_wait_hours": 1`),
-  )
-
-  plan = recommend(model_of(job_json([roll_json("navy", 3)]).replace(before, after)))
-  expect plan.heights() == [3] and plan.ready is none
+  usual = small_job([stretchy_roll("navy", 3)])
+  job = each(Job { ..usual, table_friction: 1.5 }, Job { ..usual, max_wait_hours: 1 })
+  plan = recommend(Model(job))
+  expect heights_of(plan.split) == [3] and plan.ready is none
 }
 
 // This forecasts the split in full, and looks at every number.
@@ -84,31 +81,31 @@ fn plain_choice(model: Model) -> (Split, Int)? {
   working.min_by(((split, minutes)) => (split.stacks.size, minutes))
 }
 
-test "the plan is the one that trying every split gives" {
+test "the plan for a stretchy roll and a stable one is what trying every split gives" {
   set_time_limit(120s)
   (navy, gray, limit) = (each(1, 3), each(1, 2), each(2, 3, 5, 9))
-  rolls = [roll_json("navy", navy, jersey_test), roll_json("gray", gray, stable_test)]
-  model = model_of(job_json(rolls).replace(`"tolerance_mm": 4`, "\"tolerance_mm\": {limit}"))
+  rolls = [stretchy_roll("navy", navy), stable_roll("gray", gray)]
+  model = Model(Job { ..small_job(rolls), tolerance_mm: Millimeters(limit) })
   plan = recommend(model)
   expect plan.wait().map(minutes => (plan.split, minutes)) == plain_choice(model)
 }
 
 // Two or three rolls, some of which are far harder to rest than others.
-fn any_order(edit rng: random.Rng) -> Job {
-  swatches = [jersey_test, stable_test, stable_test.replace("505", "512")]
-  var job = jobs.read(job_json(List.filled_by(rng.between(2, 3), at => {
-    roll_json("r{at}", rng.between(1, 5), swatches[rng.below(3)])
-  })))
+fn any_mixed_order(edit rng: random.Rng) -> Job {
+  swatches = [stretchy_swatch, stable_swatch, RecoveryTest { ..stable_swatch, stretched_mm: 512.0 }]
+  var job = small_job(List.filled_by(rng.between(2, 3), at => {
+    roll_with("r{at}", rng.between(1, 5), [swatches[rng.below(3)]])
+  }))
 
   (job.max_stack_layers, job.max_wait_hours) = (rng.between(2, 5), rng.between(1, 3))
   job.tolerance_mm = Millimeters.units(rng.between(50, 90))
   job
 }
 
-test "so is the plan for any order" {
+test "the plan for a random order is what trying every split gives" {
   set_time_limit(120s)
   var rng = random.new(u32(each(0..40)))
-  model = Model(any_order(edit rng))
+  model = Model(any_mixed_order(edit rng))
   plan = recommend(model)
   expect plan.wait().map(minutes => (plan.split, minutes)) == plain_choice(model)
 }
@@ -116,7 +113,7 @@ test "so is the plan for any order" {
 test "an order never takes more stacks than its rolls would as jobs of their own" (seed: u32) {
   set_time_limit(120s)
   var rng = random.new(seed)
-  job = any_order(edit rng)
+  job = any_mixed_order(edit rng)
   apart = job.rolls.map(roll => recommend(Model(Job { ..job, rolls: [roll] })))
   if apart.any(alone => alone.ready is none) { return }
 
@@ -127,7 +124,7 @@ test "an order never takes more stacks than its rolls would as jobs of their own
 
 test "the forces balance at the far ends of the ranges" {
   set_time_limit(120s)
-  var job = jobs.read(job_json([roll_json("navy", 1), roll_json("gray", 1, stable_test)]))
+  var job = small_job([stretchy_roll("navy", 1), stable_roll("gray", 1)])
   job.max_wait_hours = 1
   job.table_length_m = each(4, 1000)
   job.spreading_tension_n_per_m = each(0.001, 300.0)

@@ -1,6 +1,77 @@
 // Jobs that several modules' tests share.
+import json
 import random
-import ./room { Day }
+import ./job { Job, Piece, Reading, RecoveryTest, Roll }
+import ./room { ClockTime, Day, Room }
+import ./split { Split }
+
+// A swatch of 500 mm that was held at 20 N/m. Each reading is its minutes and its length.
+pub fn measured_swatch(stretched_mm: F64, readings: [(F64, F64)]) -> RecoveryTest {
+  RecoveryTest {
+    tension_n_per_m: 20.0,
+    stretched_mm,
+    relaxed_mm: 500.0,
+    readings: readings.map(((minutes, mm)) => Reading { minutes, mm }),
+  }
+}
+
+// The same, read after a minute, 10 minutes, an hour, 4 hours and a day.
+pub fn day_long_swatch(stretched_mm: F64, mm: [F64; 5]) -> RecoveryTest {
+  minutes = [1.0, 10.0, 60.0, 240.0, 1440.0]
+  measured_swatch(stretched_mm, List.filled_by(5, at => (minutes[at], mm[at])))
+}
+
+// One fabric stretches by 6% and takes hours to recover. The other can be cut almost at once.
+pub const stretchy_swatch = day_long_swatch(530.0, [515.0, 512.0, 507.5, 503.5, 500.5])
+pub const stable_swatch = measured_swatch(505.0, [(1.0, 501.0), (30.0, 500.4), (1440.0, 500.0)])
+
+pub fn roll_with(name: Str, layers: Int, recovery_tests: [RecoveryTest]) -> Roll {
+  Roll { name, weight_gsm: 180.0, layers, recovery_tests }
+}
+
+pub fn stretchy_roll(name: Str, layers: Int) -> Roll { roll_with(name, layers, [stretchy_swatch]) }
+pub fn stable_roll(name: Str, layers: Int) -> Roll { roll_with(name, layers, [stable_swatch]) }
+
+// Two pieces on a short table, in low stacks, which is quick to simulate. It has no room.
+pub fn small_job(rolls: [Roll]) -> Job {
+  Job {
+    table_length_m: 4,
+    spreading_tension_n_per_m: 10.0,
+    tolerance_mm: 4,
+    max_stack_layers: 3,
+    max_wait_hours: 12,
+    rolls,
+    pieces: [
+      Piece { name: "front", start_m: 0.2, length_m: 0.7 },
+      Piece { name: "back", start_m: 1.6, length_m: 0.75 },
+    ],
+  }
+}
+
+// The front lies at the table's very end. Every layer draws in from under it, so nothing works.
+pub fn hopeless_job() -> Job {
+  var entered = small_job([stretchy_roll("navy", 2)])
+  entered.pieces[0].start_m = 0
+  entered
+}
+
+pub fn clock(time: Str) -> ClockTime { json.decode<ClockTime>("\"{time}\"") }
+
+pub fn room_of(
+  tables: Int = 2,
+  start: Str? = none,
+  closes: Str = "17:00",
+  days_off: [Day]? = none,
+) -> Room {
+  Room {
+    tables,
+    cut_minutes: 30,
+    opens: clock("08:00"),
+    closes: clock(closes),
+    start: start.map(time => clock(time)),
+    days_off: days_off.map(days => Set.of(days)),
+  }
+}
 
 pub const jersey_test = `
   {"tension_n_per_m": 20, "stretched_mm": 530, "relaxed_mm": 500, "readings": [
@@ -53,3 +124,5 @@ pub fn creeping_job(tolerance_mm: Str) -> Text {
   job_json([roll_json("navy", 1)])
     .replace(`"start_m": 0.2`, "\"tolerance_mm\": {tolerance_mm}, \"start_m\": 0.05")
 }
+
+pub fn heights_of(split: Split) -> List<Int> { split.stacks.map(stack => stack.height()) }

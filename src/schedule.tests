@@ -1,12 +1,13 @@
 import random
 import ./diary { booked_by_hand }
-import ./job as jobs { Job, Meters, Millimeters }
+import ./job { Job, Meters, Millimeters }
 import ./room { ClockTime }
 import ./split { Stack }
-import ./samples { any_days_off, job_json, roll_json, stable_test, with_room }
+import ./samples {
+  any_days_off, heights_of, hopeless_job, room_of, small_job, stable_roll, stretchy_roll,
+}
 
-fn outcome_of(job: Job) -> Outcome { choose(Model(job), job.room else panic("it has a room")) }
-fn Schedule.heights(self) -> List<Int> { @split.stacks.map(stack => stack.height()) }
+fn outcome_of(job: Job, room: Room) -> Outcome { choose(Model(Job { ..job, room }), room) }
 
 // Made-up stacks, whose last cut ends at `finish`.
 fn ending_at(finish: Int, heights: [Size]) -> Schedule {
@@ -25,18 +26,17 @@ test "the sooner finish wins, then fewer stacks, and then the higher stack where
 }
 
 test "a job with no safe split is told apart from one that the hours don't fit" {
-  source = with_room(job_json([roll_json("navy", 2)]))
-  expect outcome_of(jobs.read(source.replace("0.2", "0"))) is :none_safe
-  expect outcome_of(jobs.read(source.replace("17:00", "08:40"))) is :none_fits
+  expect outcome_of(hopeless_job(), room_of()) is :none_safe
+  expect outcome_of(small_job([stretchy_roll("navy", 2)]), room_of(closes: "08:40")) is :none_fits
 }
 
 test "each roll can have a height of its own" {
-  source = job_json([roll_json("navy", 2), roll_json("gray", 3, stable_test)])
-  expect outcome_of(jobs.read(with_room(source))) is :booked(chosen)
-    and chosen.heights() == [1, 1, 3]
+  job = small_job([stretchy_roll("navy", 2), stable_roll("gray", 3)])
+  expect outcome_of(job, room_of()) is :booked(chosen) and heights_of(chosen.split) == [1, 1, 3]
 }
 
-// The rest of this file is a slow model of the ticket. A split is just its stacks' heights.
+// The rest of this file is a slow model of how a schedule is chosen, and its tests. To the model, a
+// split is just its stacks' heights.
 
 fn even_heights(layers: Int, limit: Int) -> List<Int> {
   count = (layers + limit - 1) / limit
@@ -127,17 +127,17 @@ fn plain_outcome(model: Model, room: Room) -> Outcome {
 
   best = booked.min_by(one => {
     finish = one.bookings.map(each => each.cut_end).max() else 0
-    (finish, one.bookings.size, one.heights().map(height => -height))
+    (finish, one.bookings.size, heights_of(one.split).map(height => -height))
   }) else return if is_any_safe { :none_fits } else { :none_safe }
 
   :booked(best)
 }
 
-fn any_order(edit rng: random.Rng) -> (Job, Room) {
-  navy = roll_json("navy", rng.between(1, 3))
-  gray = roll_json("gray", rng.between(1, 4), stable_test)
+fn any_two_rolls_and_room(edit rng: random.Rng) -> (Job, Room) {
+  navy = stretchy_roll("navy", rng.between(1, 3))
+  gray = stable_roll("gray", rng.between(1, 4))
 
-  var job = jobs.read(job_json(if rng.below(2) == 0 { [navy, gray] } else { [gray, navy] }))
+  var job = small_job(if rng.below(2) == 0 { [navy, gray] } else { [gray, navy] })
   job.max_wait_hours = rng.between(2, 5)
   job.tolerance_mm = Millimeters.units(rng.between(25, 100))
   job.minutes_per_layer = F64(rng.between(1, 9)) / 2.0
@@ -157,7 +157,7 @@ fn any_order(edit rng: random.Rng) -> (Job, Room) {
 test "the schedule is the one that a plain reading of the rules gives" {
   set_time_limit(120s)
   var rng = random.new(u32(each(0..40)))
-  (job, room) = any_order(edit rng)
+  (job, room) = any_two_rolls_and_room(edit rng)
   model = Model(job)
   expect choose(model, room) == plain_outcome(model, room)
 }
@@ -168,10 +168,10 @@ fn without_long_rests(take outcome: Outcome) -> Outcome {
   :booked(Schedule { ..chosen, tasks: chosen.tasks.map(task => Task { ..task, long_rests: [] }) })
 }
 
-test "so is the schedule with days off" {
+test "a schedule with days off is the one that a plain reading of the rules gives" {
   set_time_limit(120s)
   var rng = random.new(u32(each(0..60)))
-  var (job, room) = any_order(edit rng)
+  var (job, room) = any_two_rolls_and_room(edit rng)
   room.days_off = any_days_off(edit rng)
   job.room = room
   job.max_wait_hours = rng.between(4, 30)

@@ -1,12 +1,14 @@
 import random
-import ./job as jobs { Job }
-import ./samples { job_json, roll_json, stable_test }
+import ./job { Job, Millimeters, RecoveryTest, Roll }
+import ./samples { roll_with, small_job, stable_roll, stable_swatch, stretchy_roll }
 
-fn order_of(rolls: [Text], tolerance_mm: Int) -> Job {
-  var job = jobs.read(job_json(rolls))
-  (job.max_stack_layers, job.max_wait_hours) = (8, 1)
-  job.tolerance_mm = jobs.Millimeters(tolerance_mm)
-  job
+fn order_of(rolls: [Roll], tolerance_mm: Int) -> Job {
+  Job {
+    ..small_job(rolls),
+    max_stack_layers: 8,
+    max_wait_hours: 1,
+    tolerance_mm: Millimeters(tolerance_mm),
+  }
 }
 
 // The choice, and the layers that were simulated for it. Nearly all of the time goes into those.
@@ -22,13 +24,17 @@ fn searched(job: Job) -> (Choice?, Int) {
 test "a hard roll costs about as much wherever it lies" (seed: u32) {
   set_time_limit(120s)
 
-  // The last stretches less than the easy rolls, but is so heavy that friction holds it.
-  heavy = roll_json("hard", 2, stable_test.replace("505", "504.5")).replace("180", "5000")
-  (hard, tolerance, has_plan) =
-    each((roll_json("hard", 2), 8, true), (roll_json("hard", 1), 4, false), (heavy, 2, false))
+  // This roll stretches less than the easy ones, but is so heavy that friction holds it.
+  stiffer = RecoveryTest { ..stable_swatch, stretched_mm: 504.5 }
+  heavy = Roll { ..roll_with("hard", 2, [stiffer]), weight_gsm: 5000.0 }
+  (hard, tolerance, has_plan) = each(
+    (stretchy_roll("hard", 2), 8, true),
+    (stretchy_roll("hard", 1), 4, false),
+    (heavy, 2, false),
+  )
 
   var rng = random.new(seed)
-  easy = List.filled_by(12, at => roll_json("r{at}", rng.between(1, 2), stable_test))
+  easy = List.filled_by(12, at => stable_roll("r{at}", rng.between(1, 2)))
   place = rng.between(1, easy.size)
   first = order_of([hard] + easy, tolerance)
   later = order_of(easy[..place] + [hard] + easy[place..], tolerance)

@@ -1,25 +1,25 @@
-fn Split.heights(self) -> List<Int> { @stacks.map(stack => stack.height()) }
+import ./samples { heights_of }
 
 test "stacks are as even as they can be" {
-  expect evenly([10], 4).heights() == [4, 3, 3]
-  expect evenly([101], 100).heights() == [51, 50]
-  expect evenly([3], 100).heights() == [3]
-  expect evenly([5, 2], 3).heights() == [3, 2, 2]
+  expect heights_of(evenly([10], 4)) == [4, 3, 3]
+  expect heights_of(evenly([101], 100)) == [51, 50]
+  expect heights_of(evenly([3], 100)) == [3]
+  expect heights_of(evenly([5, 2], 3)) == [3, 2, 2]
 }
 
 test "rolls are tried both together and apart, down to single layers" {
-  expect candidates([3, 1], 9).map(split => split.heights())
+  expect candidates([3, 1], 9).map(split => heights_of(split))
     == [[4], [3, 1], [2, 2], [2, 1, 1], [1, 1, 1, 1]]
 }
 
 test "an appended split's stacks follow those that are there" {
   var split = evenly([5], 3)
   split.append(evenly([3], 1))
-  expect split.heights() == [3, 2, 1, 1, 1] and split.layer_count == 8
+  expect heights_of(split) == [3, 2, 1, 1, 1] and split.layer_count == 8
 }
 
 test "each run can have a height limit of its own" {
-  expect apart([5, 7, 2], [2, 4, 9]).heights() == [2, 2, 1, 4, 3, 2]
+  expect heights_of(apart([5, 7, 2], [2, 4, 9])) == [2, 2, 1, 4, 3, 2]
 }
 
 type Few = Int where 1 <= it <= 20
@@ -35,12 +35,13 @@ test "every split has each layer once, in order" (rolls: [Few; 3], max_height: F
 }
 
 test "a roll's stacks differ by at most one layer" (layers: Few, max_height: Few) {
-  heights = evenly([layers], max_height).heights()
+  heights = heights_of(evenly([layers], max_height))
   expect heights.all(height => heights.all(other => height <= other + 1))
 }
 
 test "of two splits with as many stacks, the higher one comes first, and then the mixed one" {
-  expect candidates([4, 2], 4).map(split => split.heights())
+  expect candidates([4, 2], 4).map(split => heights_of(split))
     == [[3, 3], [4, 2], [2, 2, 2], [1, 1, 1, 1, 1, 1]]
-  expect candidates([7, 1], 4).map(split => split.heights())[..3] == [[4, 4], [4, 3, 1], [3, 3, 2]]
+  expect candidates([7, 1], 4).map(split => heights_of(split))[..3]
+    == [[4, 4], [4, 3, 1], [3, 3, 2]]
 }
