@@ -1,10 +1,12 @@
 import random
-import ./job as jobs
-import ./samples { jersey_test, job_json, roll_json, stable_test }
+import ./job { Job, RecoveryTest }
+import ./samples {
+  measured_swatch, mistyped_swatch, roll_with, small_job, stable_roll, stable_swatch, stretchy_roll,
+}
 import ./split
 
-fn advice_for(source: Str) -> List<Text> {
-  model = Model(jobs.read(source))
+fn advice_for(job: Job) -> List<Text> {
+  model = Model(job)
   summary(model, plan.recommend(model)).lines().map(line => Text(line))
 }
 
@@ -16,7 +18,7 @@ expect [5, 60, 135, 2880].map(minutes => duration(minutes))
   == ["5 min", "1 h", "2 h 15 min", "48 h"]
 
 test "the advice gives the stacks and the wait" {
-  expect advice_for(job_json([roll_json("gray", 5, stable_test)])) == [
+  expect advice_for(small_job([stable_roll("gray", 5)])) == [
     "Stack height: up to 3 layers, in 2 stacks",
     "Resting time: 5 min from when a stack's top layer is laid",
     "Spread exactly these, in order: 1 stack of 3 layers, then 1 stack of 2 layers.",
@@ -25,7 +27,7 @@ test "the advice gives the stacks and the wait" {
 }
 
 test "the advice lists the stacks, since others that are no higher can spoil pieces" {
-  model = Model(jobs.read(job_json([roll_json("navy", 1), roll_json("gray", 3, stable_test)])))
+  model = Model(small_job([stretchy_roll("navy", 1), stable_roll("gray", 3)]))
   chosen = plan.recommend(model)
   advice = summary(model, chosen).lines()
   expect advice[0] == "Stack height: up to 3 layers, in 2 stacks"
@@ -36,10 +38,9 @@ test "the advice lists the stacks, since others that are no higher can spoil pie
 }
 
 test "if nothing works, the roll and the piece at fault are named" {
-  source = job_json([roll_json("gray", 2, stable_test), roll_json("navy", 1)])
-  [headline, caution, reason, warning] = advice_for(
-    source.replace(`"rolls"`, `"table_friction": 1.0, "rolls"`)
-  ) else panic("one piece of one roll fails")
+  job = small_job([stable_roll("gray", 2), stretchy_roll("navy", 1)])
+  [headline, caution, reason, warning] =
+    advice_for(Job { ..job, table_friction: 1.0 }) else panic("one piece of one roll fails")
 
   expect headline == "No stack height brings every piece within tolerance after 12 h."
   expect caution.starts_with("The figures are NOT a recommendation.")
@@ -49,38 +50,36 @@ test "if nothing works, the roll and the piece at fault are named" {
 }
 
 test "a piece that the fabric creeps out from under is to be moved, at either end" {
-  advice = advice_for(job_json([roll_json("navy", 1)]).replace("0.2", each("0.01", "3.29")))
+  var job = small_job([stretchy_roll("navy", 1)])
+  job.pieces[0].start_m = each(0.01, 3.29)
+  advice = advice_for(job)
   expect advice.size == 3 and advice[2].contains(`piece "front"`)
   expect advice[2].ends_with("so move the piece farther in.")
 }
 
 test "a poor fit and a wait outside the readings are warned of" {
+  read_late = measured_swatch(505.0, [(20.0, 501.0), (30.0, 500.4), (1440.0, 500.0)])
+  left_early = measured_swatch(530.0, [
+    (1.0, 515.0),
+    (10.0, 512.0),
+    (60.0, 507.5),
+    (61.0, 507.5),
+    (62.0, 507.5),
+  ])
   (swatch, warning, gaps) = each(
-    (
-      jersey_test.replace("512", "502"),
-      `Warning: the model misses a measurement of roll "a" by`,
-      0,
-    ),
-    (stable_test.replace(`"minutes": 1,`, `"minutes": 20,`), `roll "a" cover 20 to 1440 min`, 2),
-    (
-      jersey_test
-        .replace("240", "61")
-        .replace("1440", "62")
-        .replace("503.5", "507.5")
-        .replace("500.5", "507.5"),
-      `roll "a" cover 1 to 62 min`,
-      0,
-    ),
+    (mistyped_swatch, `Warning: the model misses a measurement of roll "a" by`, 0),
+    (read_late, `roll "a" cover 20 to 1440 min`, 2),
+    (left_early, `roll "a" cover 1 to 62 min`, 0),
   )
 
-  advice = advice_for(job_json([roll_json("a", 1, swatch)]))
+  advice = advice_for(small_job([roll_with("a", 1, [swatch])]))
   expect advice.count(line => line.starts_with("Warning")) == 1 + gaps
   expect advice.count(line => line.contains("has no reading")) == gaps
   expect advice.any(line => line.contains(warning))
 }
 
 test "the resting time is the recommended cut's, and not the first or the longest" {
-  model = Model(jobs.read(job_json([roll_json("navy", 1)])))
+  model = Model(small_job([stretchy_roll("navy", 1)]))
   var chosen = plan.recommend(model)
   (ready, wait) = each((1, "10 min"), (12, "1 h 15 min"), (38, "11 h 30 min"))
   chosen.ready = Size(ready)
@@ -89,21 +88,21 @@ test "the resting time is the recommended cut's, and not the first or the longes
 }
 
 test "a reason gives the shrinkage of a single layer, however many were ordered" {
-  source = job_json([roll_json("navy", 3)]).replace(`"rolls"`, `"table_friction": 1.0, "rolls"`)
-  model = Model(jobs.read(source))
+  job = Job { ..small_job([stretchy_roll("navy", 3)]), table_friction: 1.0 }
+  model = Model(job)
   single = model.forecast(split.evenly([3], 1)).last() else panic("there's a wait")
-  expect advice_for(source)[2].contains("is off by {single.layers[0].shrinkage[1]} mm: ")
+  expect advice_for(job)[2].contains("is off by {single.layers[0].shrinkage[1]} mm: ")
 }
 
 test "a piece is only to be moved if it's nearer to an end than the fabric draws in" {
-  model = Model(jobs.read(job_json([roll_json("navy", 1)])))
+  model = Model(small_job([stretchy_roll("navy", 1)]))
   piece = Piece { name: "cuff", start_m: each(0.05, 3.45), length_m: 0.5 }
   expect remedy(model, piece, 50.1).ends_with("move the piece farther in")
   expect remedy(model, piece, 50).starts_with("try less tension")
 }
 
 test "a miss of over 1 mm is warned of, and a wait at the first or last reading isn't" {
-  model = Model(jobs.read(job_json([roll_json("navy", 1)])))
+  model = Model(small_job([stretchy_roll("navy", 1)]))
   roll = model.job.rolls[0]
   (minutes, is_covered) = each((1, true), (1440, true), (1441, false))
   expect warnings(roll, 1.0, [minutes]).size == if is_covered { 0 } else { 1 }
@@ -111,16 +110,21 @@ test "a miss of over 1 mm is warned of, and a wait at the first or last reading 
 }
 
 test "the warnings take in all of a roll's tests" {
-  late = stable_test.replace(`"minutes": 1,`, `"minutes": 20,`).replace("501", "500.5")
-  mistyped = stable_test.replace("500.4", "504")
-  expect advice_for(job_json([roll_json("a", 1, "{late}, {stable_test}")]))[3..]
+  late = measured_swatch(505.0, [(20.0, 500.5), (30.0, 500.4), (1440.0, 500.0)])
+  mistyped = measured_swatch(505.0, [(1.0, 501.0), (30.0, 504.0), (1440.0, 500.0)])
+  expect advice_for(small_job([roll_with("a", 1, [late, stable_swatch])]))[3..]
     == [gap_warning("a", "30 and 1440")]
 
-  [_, _, _, warning, gap] = advice_for(job_json([
-    roll_json("a", 1, "{stable_test}, {stable_test}, {stable_test}, {mistyped}"),
+  [_, _, _, warning, gap] = advice_for(small_job([
+    roll_with("a", 1, [stable_swatch, stable_swatch, stable_swatch, mistyped]),
   ])) else panic("there are two warnings")
   expect warning.starts_with(`Warning: the model misses a measurement of roll "a" by 2.`)
   expect gap == gap_warning("a", "30 and 1440")
+}
+
+// The times are in hundredths of a minute.
+fn swatch_read_at(times: [Int]) -> RecoveryTest {
+  measured_swatch(530.0, times.map(time => (F64(time) / 100.0, 510.0)))
 }
 
 // In hundredths of a minute. Many are at one of the rule's limits, or just to either side of it.
@@ -138,11 +142,7 @@ test "each long gap in a roll's readings is warned of, and no other" (seed: u32)
   for _ in 0..rng.between(3, 6) { times.push(any_reading_time(edit rng, times)) }
   rng.shuffle(edit times)
 
-  var roll = copy jobs.read(job_json([roll_json("a", 1)])).rolls[0]
-  roll.recovery_tests = times.chunks(3).map(some_times => {
-    readings = some_times.map(time => jobs.Reading { minutes: F64(time) / 100.0, mm: 510.0 })
-    jobs.RecoveryTest { ..roll.recovery_tests[0], readings }
-  })
+  roll = roll_with("a", 1, times.chunks(3).map(swatch_read_at))
 
   var gaps = List<Text>()
   for end in Set.of(times).keys().sorted() {
@@ -159,13 +159,9 @@ test "each long gap in a roll's readings is warned of, and no other" (seed: u32)
   expect all[1..all.size - 1] == gaps
 }
 
-test "just 30 times isn't a gap, even where a float's product falls short of it" {
-  var roll = copy jobs.read(job_json([roll_json("a", 1)])).rolls[0]
+test "a reading just 30 times as late as the last leaves no gap, whatever a float's rounding" {
   for hundredths in 1..=1000 {
-    roll.recovery_tests[0].readings = [hundredths, 30 * hundredths].map(time => {
-      jobs.Reading { minutes: F64(time) / 100.0, mm: 510.0 }
-    })
-
+    roll = roll_with("a", 1, [swatch_read_at([hundredths, 30 * hundredths])])
     expect warnings(roll, 0.0, []).is_empty()
   }
 }

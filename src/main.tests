@@ -7,7 +7,7 @@ import ./job { Job, Meters, Millimeters, Piece, Reading, RecoveryTest, Roll }
 import ./recovery
 import ./room { ClockTime, Room }
 import ./samples {
-  any_days_off, creeping_job, job_json, roll_json, stable_test, with_days_off, with_room,
+  any_days_off, creeping_job, job_json, roll_json, room_of, stable_test, with_days_off, with_room,
 }
 import ./spread { Cloth, Setup, Spread }
 
@@ -564,13 +564,13 @@ test "the spreadsheet goes by the whole time on the table" with scenarios {
 
 // The back needs 6 h. The front is off by 5.5 mm after 48 h, and by 5.6 after the weekend.
 test "a stack isn't left over a weekend that would spoil it" with scenarios {
-  (tolerance, times) =
-    each(("5.6", "day 1 16:00 to 16:01, rest 64 h"), ("5.5", "day 4 08:00 to 08:01, rest 6 h"))
+  (tolerance, times) = each(
+    (Millimeters(5.6), "day 1 16:00 to 16:01, rest 64 h"),
+    (Millimeters(5.5), "day 4 08:00 to 08:01, rest 6 h"),
+  )
 
-  source = with_days_off(with_room(creeping_job(tolerance)), "[2, 3]")
-    .replace(`"opens"`, `"start": "16:00", "opens"`)
-    .replace(`"max_wait_hours": 12`, `"max_wait_hours": 48`)
-  with_job(source, () => {
+  room = room_of(start: "16:00", days_off: [2, 3])
+  with_job(json.encode(Job { ..creeping_job(tolerance), room, max_wait_hours: 48 }), () => {
     outcome = run_command("--schedule --csv job.json")
     expect outcome.exit_code == 0 and outcome.stderr.contains("Spread {times} (needs")
     expect outcome.stdout.lines()[1..].all(row => row.ends_with(",yes"))

@@ -1,8 +1,9 @@
-import ./job as jobs { Meters }
-import ./samples { jersey_test, job_json, roll_json, stable_test, with_days_off, with_room }
+import ./job { Meters, RecoveryTest }
+import ./samples {
+  day_long_swatch, measured_swatch, roll_with, room_of, small_job, stable_roll, stretchy_roll,
+  stretchy_swatch,
+}
 import ./split as splits
-
-fn model_of(rolls: [Text]) -> Model { Model(jobs.read(job_json(rolls))) }
 
 test "the waits rise from five minutes to exactly the longest" (hours: Hours) {
   waits = waits_up_to(hours)
@@ -16,14 +17,14 @@ test "shrinkage and growth are both rounded away from zero" {
 
 // Half of the test's tension leaves half of its 7.5 mm in 500 after an hour.
 test "on a table with almost no friction, a piece shrinks as its roll's swatch did" {
-  source = job_json([roll_json("navy", 1)]).replace(`"rolls"`, `"table_friction": 0.001, "rolls"`)
-  cuts = Model(jobs.read(source)).forecast(splits.evenly([1], 1))
+  job = Job { ..small_job([stretchy_roll("navy", 1)]), table_friction: 0.001 }
+  cuts = Model(job).forecast(splits.evenly([1], 1))
   cut = cuts.first_where(cut => cut.minutes == 60) else panic("an hour is one of the waits")
   expect cut.layers == [CutLayer { layer: 0, draw_in: 43.7, shrinkage: [5.3, 5.6] }]
 }
 
 test "every cut has each layer once, from its own roll, with each piece" {
-  model = model_of([roll_json("navy", 2), roll_json("gray", 3, stable_test)])
+  model = Model(small_job([stretchy_roll("navy", 2), stable_roll("gray", 3)]))
   cuts = model.forecast(splits.evenly([2, 3], 2))
   expect cuts.map(cut => cut.minutes) == model.waits
   for cut in cuts {
@@ -35,15 +36,16 @@ test "every cut has each layer once, from its own roll, with each piece" {
 }
 
 test "a roll that would more than double in length is refused by name" {
-  soft = jersey_test.replace(`"tension_n_per_m": 20`, `"tension_n_per_m": 0.5`)
-  expect model_of([roll_json("navy", 1), roll_json("lace", 1, soft)]) fails :overstretched("lace")
+  soft = RecoveryTest { ..stretchy_swatch, tension_n_per_m: 0.5 }
+  expect Model(small_job([
+    stretchy_roll("navy", 1),
+    roll_with("lace", 1, [soft]),
+  ])) fails :overstretched("lace")
 }
 
-fn job_of(rolls: [Text], fields: Str) -> Job {
-  jobs.read(job_json(rolls).replace(`"rolls"`, fields + `, "rolls"`))
+fn frictionless_job(rolls: [Roll]) -> Job {
+  Job { ..small_job(rolls), table_friction: 0.001, layer_friction: 0.001 }
 }
-
-const no_friction = `"table_friction": 0.001, "layer_friction": 0.001`
 
 fn cut_after(job: Job, split: Split, minutes: Int) -> Cut {
   Model(job).forecast(split).first_where(cut => cut.minutes == minutes) else panic("it's tried")
@@ -56,8 +58,8 @@ fn CutLayer.has_strain(self, strain: F64) -> Bool {
 
 // The swatch was 12 mm over its 500 after 10 minutes, 7.5 after 60 and 3.5 after 240, at 20 N/m.
 test "a lower layer has had the minutes per layer longer to recover, from the tension entered" {
-  (minutes, bottom_mm) = each((50, 7.5), (230, 3.5))
-  var job = job_of([roll_json("navy", 2)], "{no_friction}, \"minutes_per_layer\": {minutes}")
+  (minutes, bottom_mm) = each((50.0, 7.5), (230.0, 3.5))
+  var job = Job { ..frictionless_job([stretchy_roll("navy", 2)]), minutes_per_layer: minutes }
   job.spreading_tension_n_per_m = each(6.0, 15.0)
   strain_per_mm = job.spreading_tension_n_per_m / 20.0 / 500.0
 
@@ -67,8 +69,8 @@ test "a lower layer has had the minutes per layer longer to recover, from the te
 }
 
 test "each stack's wait starts from its own top layer, and each layer draws in by its own roll" {
-  rolls = [roll_json("navy", 3), roll_json("gray", 1, stable_test)]
-  job = job_of(rolls, no_friction + `, "minutes_per_layer": 50`)
+  rolls = [stretchy_roll("navy", 3), stable_roll("gray", 1)]
+  job = Job { ..frictionless_job(rolls), minutes_per_layer: 50.0 }
   layers = cut_after(job, splits.evenly([4], 2), 10).layers
   for layer, strain in [0.0075, 0.012, 0.0075] { expect layers[layer].has_strain(strain) }
 
@@ -78,28 +80,24 @@ test "each stack's wait starts from its own top layer, and each layer draws in b
 }
 
 test "all of a roll's recovery tests count, and no other roll's" {
-  slower = jersey_test.replace("507.5", "510.5").replace("503.5", "507").replace("500.5", "502")
+  slower = day_long_swatch(530.0, [515.0, 512.0, 510.5, 507.0, 502.0])
   rolls = [
-    roll_json("a", 1),
-    roll_json("b", 1, "{jersey_test}, {slower}"),
-    roll_json("c", 1, slower),
+    stretchy_roll("a", 1),
+    roll_with("b", 1, [stretchy_swatch, slower]),
+    roll_with("c", 1, [slower]),
   ]
-  layers = cut_after(job_of(rolls, no_friction), splits.evenly([3], 1), 60).layers
+  layers = cut_after(frictionless_job(rolls), splits.evenly([3], 1), 60).layers
   for layer, strain in [0.0075, 0.009, 0.0105] { expect layers[layer].has_strain(strain) }
 }
 
 // The swatch has a strain of 0.003 for each N/m, and is fully recovered within an hour.
-const quick_test = `
-  {"tension_n_per_m": 20, "stretched_mm": 530, "relaxed_mm": 500, "readings": [
-    {"minutes": 1, "mm": 515}, {"minutes": 5, "mm": 505}, {"minutes": 60, "mm": 500}]}
-  `
+const quick_swatch = measured_swatch(530.0, [(1.0, 515.0), (5.0, 505.0), (60.0, 500.0)])
 
 // A layer that has slid as far as it can has a tension of its friction times the weight between
 // that place and its end.
 test "a layer keeps the stretch that its own weight and the friction under it can hold" {
   (friction, weight, table_m) = each((0.2, 400.0, 6), (0.9, 120.0, 6), (0.5, 300.0, 9))
-  var job =
-    job_of([roll_json("base", 1, stable_test), roll_json("navy", 1, quick_test)], no_friction)
+  var job = small_job([stable_roll("base", 1), roll_with("navy", 1, [quick_swatch])])
   job.table_length_m = Meters(table_m)
   job.rolls[0].weight_gsm = 5000.0
   job.rolls[1].weight_gsm = weight
@@ -133,7 +131,7 @@ test "the waits are as far apart as the notes say" {
 
 // The swatch stretched by 6% at 20 N/m.
 test "a roll may be stretched to nearly twice its length, but no more" {
-  var job = jobs.read(job_json([roll_json("navy", 1)]))
+  var job = small_job([stretchy_roll("navy", 1)])
   job.spreading_tension_n_per_m = 330.0
   expect Model(job) succeeds
   job.spreading_tension_n_per_m = 337.0
@@ -153,14 +151,12 @@ test "rests past the longest wait go by whole steps, wherever that wait falls" {
 }
 
 test "a rest past the longest wait has the figures that it would have as a wait" {
-  source = with_room(job_json([roll_json("navy", 2)]))
-  (weekend, patient) = (
-    Model(jobs.read(with_days_off(source, "[2, 3]"))),
-    Model(jobs.read(source.replace(`"max_wait_hours": 12`, `"max_wait_hours": 60`))),
-  )
+  job = Job { ..small_job([stretchy_roll("navy", 2)]), room: room_of() }
+  weekend = Model(Job { ..job, room: room_of(days_off: [2, 3]) })
+  patient = Model(Job { ..job, max_wait_hours: 60 })
 
   stack = Stack { start: 0, end: 2 }
   expect weekend.forecast_rests(stack, weekend.rests.size) == patient.forecast_stack(stack)
-  expect weekend.forecast_stack(stack) == Model(jobs.read(source)).forecast_stack(stack)
+  expect weekend.forecast_stack(stack) == Model(job).forecast_stack(stack)
   expect patient.rests == patient.waits
 }

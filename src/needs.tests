@@ -1,5 +1,5 @@
-import ./job as jobs
-import ./samples { creeping_job, job_json, roll_json, stable_test, with_days_off, with_room }
+import ./job { Job, LayerCount, Millimeters }
+import ./samples { creeping_job, room_of, small_job, stable_roll, stretchy_roll }
 import ./split { evenly }
 
 test "spreading is rounded up to a whole minute, but not by a float's error" {
@@ -18,17 +18,17 @@ test "spreading takes what whole hundredths of a minute give" {
   }
 }
 
-test "any speed that's accepted gives a time" (layers: jobs.LayerCount, per_layer: Minutes) {
+test "any speed that's accepted gives a time" (layers: LayerCount, per_layer: Minutes) {
   expect -0.001 < F64(spreading_minutes(layers, per_layer)) - F64(layers) * per_layer < 1.001
 }
 
 test "each stack has its own need, and a split with a stack that has none isn't safe" {
-  source = job_json([roll_json("navy", 1), roll_json("gray", 3, stable_test)])
-  model = Model(jobs.read(source.replace(`"rolls"`, `"minutes_per_layer": 1.5, "rolls"`)))
+  job = small_job([stretchy_roll("navy", 1), stable_roll("gray", 3)])
+  model = Model(Job { ..job, minutes_per_layer: 1.5 })
   (apart, together) = (evenly([1, 3], 3), evenly([4], 2))
   needs = Needs(model, [apart, together])
 
-  navy_alone = plan.recommend(Model(jobs.read(job_json([roll_json("navy", 1)]))))
+  navy_alone = plan.recommend(Model(small_job([stretchy_roll("navy", 1)])))
   expect needs.tasks(model, apart) == [
     Task { spread_minutes: 2, need: navy_alone.shown_cut().minutes },
     Task { spread_minutes: 5, need: 5 },
@@ -36,18 +36,18 @@ test "each stack has its own need, and a split with a stack that has none isn't 
   expect needs.tasks(model, together) is none
 }
 
-fn only_task(source: Str) -> Task {
-  (model, split) = (Model(jobs.read(source)), evenly([1], 1))
+fn only_task(job: Job) -> Task {
+  (model, split) = (Model(job), evenly([1], 1))
   some([task]) = Needs(model, [split]).tasks(model, split) else panic("it's one safe stack")
   task
 }
 
 test "days off leave a need as it is, and add the longer rests that don't spoil the stack" {
-  (tolerance, last_safe_hour) = each(("4", 12), ("5", 24), ("6", 36))
-  source = with_room(creeping_job(tolerance))
-  expect only_task(source).long_rests.is_empty()
-  expect only_task(with_days_off(source, "[2]")) == Task {
-    ..only_task(source),
+  (tolerance, last_safe_hour) = each((4, 12), (5, 24), (6, 36))
+  job = Job { ..creeping_job(Millimeters(tolerance)), room: room_of() }
+  expect only_task(job).long_rests.is_empty()
+  expect only_task(Job { ..job, room: room_of(days_off: [2]) }) == Task {
+    ..only_task(job),
     long_rests: List.filled_by(last_safe_hour - 12, at => (13 + at) * 60),
   }
 }

@@ -1,4 +1,5 @@
 import ./job { Reading }
+import ./samples { measured_swatch }
 
 const knit = Fabric {
   spring_compliance: 0.001,
@@ -10,7 +11,8 @@ const knit = Fabric {
 
 const reading_times = [1.0, 3.0, 10.0, 30.0, 60.0, 180.0, 480.0, 1440.0]
 
-fn swatch_of(fabric: Fabric, tension: F64, relaxed_mm: F64) -> RecoveryTest {
+// What a swatch of this fabric would read, with no error of measurement.
+fn exact_swatch(fabric: Fabric, tension: F64, relaxed_mm: F64) -> RecoveryTest {
   RecoveryTest {
     tension_n_per_m: tension,
     stretched_mm: relaxed_mm * (1.0 + fabric.settled_strain(tension)),
@@ -21,22 +23,13 @@ fn swatch_of(fabric: Fabric, tension: F64, relaxed_mm: F64) -> RecoveryTest {
   }
 }
 
-fn swatch_with(readings: [(F64, F64)]) -> RecoveryTest {
-  RecoveryTest {
-    tension_n_per_m: 20.0,
-    stretched_mm: 530.0,
-    relaxed_mm: 500.0,
-    readings: readings.map(((minutes, mm)) => Reading { minutes, mm }),
-  }
-}
-
 test "a fabric's strain follows its dampers" {
   expect (knit.settled_strain(10.0) - 0.03).abs() < 1e-12
   expect (knit.strain_left(10.0, 300.0) - 0.012 * 0.36788).abs() < 1e-6
 }
 
 test "a known fabric is found again, at times and tensions that weren't measured" {
-  tests = [swatch_of(knit, 20.0, 500.0), swatch_of(knit, 35.0, 250.0)]
+  tests = [exact_swatch(knit, 20.0, 500.0), exact_swatch(knit, 35.0, 250.0)]
   fabric = fit(tests[..each(1, 2)])
   expect fabric.worst_miss_mm(tests) < 0.1
   expect (fabric.settled_strain(10.0) - 0.03).abs() < 1e-4
@@ -46,39 +39,40 @@ test "a known fabric is found again, at times and tensions that weren't measured
 }
 
 test "the order of the readings doesn't matter" {
-  sorted = fit([swatch_with([(1.0, 515.0), (60.0, 508.0), (600.0, 502.0)])])
-  mixed = fit([swatch_with([(600.0, 502.0), (1.0, 515.0), (60.0, 508.0)])])
+  sorted = fit([measured_swatch(530.0, [(1.0, 515.0), (60.0, 508.0), (600.0, 502.0)])])
+  mixed = fit([measured_swatch(530.0, [(600.0, 502.0), (1.0, 515.0), (60.0, 508.0)])])
   expect (sorted.strain_left(20.0, 200.0) - mixed.strain_left(20.0, 200.0)).abs() < 1e-9
 }
 
 test "a swatch that stalls isn't taken to recover soon after" {
-  fabric = fit([swatch_with([(1.0, 515.0), (60.0, 510.0), (120.0, 510.0)])])
+  fabric = fit([measured_swatch(530.0, [(1.0, 515.0), (60.0, 510.0), (120.0, 510.0)])])
   expect fabric.strain_left(20.0, 480.0) * 500.0 > 8.0
 }
 
 test "a swatch that snaps all the way back is a bare spring" {
-  fabric = fit([swatch_with([(1.0, 500.0), (10.0, 500.0), (60.0, 500.0)])])
+  fabric = fit([measured_swatch(530.0, [(1.0, 500.0), (10.0, 500.0), (60.0, 500.0)])])
   expect (fabric.spring_compliance - 0.003).abs() < 1e-9
   expect fabric.strain_left(20.0, 1.0) < 1e-9
 }
 
 test "a mistyped reading shows as a large miss" {
-  tests = [swatch_with([(1.0, 515.0), (10.0, 502.0), (60.0, 508.0), (600.0, 502.0)])]
+  tests = [measured_swatch(530.0, [(1.0, 515.0), (10.0, 502.0), (60.0, 508.0), (600.0, 502.0)])]
   expect fit(tests).worst_miss_mm(tests) > 2.0
 }
 
 test "any readings give a fabric that stretches, with no negative spring" (
   readings: [(u8, u8); 3],
 ) {
-  fabric =
-    fit([swatch_with(readings.map(((time, mm)) => (F64(time) + 1.0, 500.0 + F64(mm) / 9.0)))])
+  fabric = fit([
+    measured_swatch(530.0, readings.map(((time, mm)) => (F64(time) + 1.0, 500.0 + F64(mm) / 9.0))),
+  ])
   expect fabric.spring_compliance >= 0.0 and fabric.dampers.all(damper => damper.compliance > 0.0)
   expect 0.05 < fabric.settled_strain(20.0) < 0.07
 }
 
 test "tests that cover different times are fitted as one, in either order" {
-  early = swatch_with([(1.0, 515.0), (3.0, 513.0), (10.0, 511.0)])
-  late = swatch_with([(600.0, 505.0), (1500.0, 502.5), (4000.0, 500.5)])
+  early = measured_swatch(530.0, [(1.0, 515.0), (3.0, 513.0), (10.0, 511.0)])
+  late = measured_swatch(530.0, [(600.0, 505.0), (1500.0, 502.5), (4000.0, 500.5)])
   tests = each([early, late], [late, early])
   fabric = fit(tests)
   expect reading_span(tests) == (1.0, 4000.0)
@@ -88,7 +82,7 @@ test "tests that cover different times are fitted as one, in either order" {
 }
 
 test "the worst miss may be in any test, under the load or after it" {
-  exact = swatch_of(knit, 20.0, 500.0)
+  exact = exact_swatch(knit, 20.0, 500.0)
   var off = exact
   if each(true, false) { off.stretched_mm += 3.0 } else { off.readings[4].mm -= 3.0 }
   expect (knit.worst_miss_mm(each([exact, off], [off, exact])) - 3.0).abs() < 1e-9

@@ -1,10 +1,9 @@
-import ./job as jobs
-import ./samples { job_json, roll_json, stable_test }
+import ./samples { small_job, stable_roll, stretchy_roll }
 import ./split
 
 // A plan with made-up numbers, so that the layout is tested apart from the simulation.
 fn made_up(ready: Size?, last_back: Millimeters) -> (Model, Plan) {
-  model = Model(jobs.read(job_json([roll_json("navy", 1), roll_json("gray", 2, stable_test)])))
+  model = Model(small_job([stretchy_roll("navy", 1), stable_roll("gray", 2)]))
   cuts: List<Cut> = [
     cut_of(5, [(9, 12), (4, 4.1), (1, 2)]),
     cut_of(90, [(1.5, 3), (-2, 0.4), (0.1, last_back)]),
@@ -84,12 +83,9 @@ test "the spreadsheet has a row for each piece of each layer" {
 
 // The back has a tolerance of its own, and the recommended cut is neither the first nor the last.
 fn made_up_with_later_cut() -> (Model, Plan) {
-  source = job_json([roll_json("navy", 2)])
-    .replace("0.75", `0.75, "tolerance_mm": 9`)
-    .replace(
-      `"rolls"`,
-      `"table_friction": 0.25, "layer_friction": 0.7, "minutes_per_layer": 2.5, "rolls"`,
-    )
+  var job = small_job([stretchy_roll("navy", 2)])
+  job.pieces[1].tolerance_mm = 9
+  (job.table_friction, job.layer_friction, job.minutes_per_layer) = (0.25, 0.7, 2.5)
   var cuts: List<Cut> = [
     cut_of(5, [(4.1, 8), (1, -9.1)]),
     cut_of(90, [(1.5, 9), (-2, 5)]),
@@ -97,7 +93,7 @@ fn made_up_with_later_cut() -> (Model, Plan) {
   ]
 
   cuts[1].layers[1].draw_in = 41
-  (Model(jobs.read(source)), Plan { split: split.evenly([2], 2), cuts, ready: 1 })
+  (Model(job), Plan { split: split.evenly([2], 2), cuts, ready: 1 })
 }
 
 const expected_with_later_cut = """

@@ -1,7 +1,7 @@
 // Jobs that several modules' tests share.
 import json
 import random
-import ./job { Job, Piece, Reading, RecoveryTest, Roll }
+import ./job { Job, Piece, Reading, RecoveryTest, Roll, Tolerance }
 import ./room { ClockTime, Day, Room }
 import ./split { Split }
 
@@ -24,6 +24,9 @@ pub fn day_long_swatch(stretched_mm: F64, mm: [F64; 5]) -> RecoveryTest {
 // One fabric stretches by 6% and takes hours to recover. The other can be cut almost at once.
 pub const stretchy_swatch = day_long_swatch(530.0, [515.0, 512.0, 507.5, 503.5, 500.5])
 pub const stable_swatch = measured_swatch(505.0, [(1.0, 501.0), (30.0, 500.4), (1440.0, 500.0)])
+
+// The stretchy swatch, with 502 typed for its 512. No fabric fits that.
+pub const mistyped_swatch = day_long_swatch(530.0, [515.0, 502.0, 507.5, 503.5, 500.5])
 
 pub fn roll_with(name: Str, layers: Int, recovery_tests: [RecoveryTest]) -> Roll {
   Roll { name, weight_gsm: 180.0, layers, recovery_tests }
@@ -52,6 +55,14 @@ pub fn small_job(rolls: [Roll]) -> Job {
 pub fn hopeless_job() -> Job {
   var entered = small_job([stretchy_roll("navy", 2)])
   entered.pieces[0].start_m = 0
+  entered
+}
+
+// The end of this layer creeps in from under the front. So the front is off by 2.8 mm after 4 h,
+// but by 4.0 after the longest wait of 12 h, 5.0 after 24 h, 5.5 after 48 h and 5.6 after 64 h.
+pub fn creeping_job(front_tolerance: Tolerance) -> Job {
+  var entered = small_job([stretchy_roll("navy", 1)])
+  entered.pieces[0] = Piece { ..entered.pieces[0], start_m: 0.05, tolerance_mm: front_tolerance }
   entered
 }
 
@@ -116,13 +127,6 @@ pub fn any_days_off(edit rng: random.Rng) -> Set<Day> {
   var days = Set<Day>()
   for _ in 0..rng.between(1, 4) { _ = days.add(rng.between(1, 7)) }
   days
-}
-
-// The end of this layer creeps in from under the front. So the front is off by 2.8 mm after 4 h,
-// but by 4.0 after the longest wait of 12 h, 5.0 after 24 h, 5.5 after 48 h and 5.6 after 64 h.
-pub fn creeping_job(tolerance_mm: Str) -> Text {
-  job_json([roll_json("navy", 1)])
-    .replace(`"start_m": 0.2`, "\"tolerance_mm\": {tolerance_mm}, \"start_m\": 0.05")
 }
 
 pub fn heights_of(split: Split) -> List<Int> { split.stacks.map(stack => stack.height()) }

@@ -1,11 +1,11 @@
 import ./booking { Booking, Task }
-import ./job as jobs
-import ./samples { jersey_test, job_json, roll_json, stable_test }
+import ./job { Roll }
+import ./samples { mistyped_swatch, roll_with, small_job, stable_roll, stretchy_roll }
 import ./split
 
 // Stacks of two layers with made-up rests, each spread an hour after the one before it.
-fn text_for(rolls: [Text], rests: [Int]) -> List<Text> {
-  model = Model(jobs.read(job_json(rolls)))
+fn text_for(rolls: [Roll], rests: [Int]) -> List<Text> {
+  model = Model(small_job(rolls))
   bookings = List.filled_by(rests.size, table => {
     spread_start = 480 + 60 * table
     cut_start = spread_start + 2 + rests[table]
@@ -24,7 +24,7 @@ fn text_for(rolls: [Text], rests: [Int]) -> List<Text> {
 }
 
 test "each stack has a line, under the time when the last cut ends" {
-  expect text_for([roll_json("navy", 1), roll_json("gray", 3, stable_test)], [1440, 75]) == [
+  expect text_for([stretchy_roll("navy", 1), stable_roll("gray", 3)], [1440, 75]) == [
     "Schedule: 2 stacks, all cut by day 2 08:32",
     "Stack 1, table 1: 1 of navy, 1 of gray. Spread day 1 08:00 to 08:02, "
       + "rest 24 h (needs 5 min), cut day 2 08:02 to 08:32.",
@@ -38,7 +38,7 @@ expect [0, 1439, 1440, 14_405].map(minute => day_and_time(minute))
   == ["day 1 00:00", "day 1 23:59", "day 2 00:00", "day 11 00:05"]
 
 test "each roll is warned of in turn, with its own different rests, shortest first" {
-  rolls = [roll_json("a", 7), roll_json("b", 3, jersey_test.replace("512", "502"))]
+  rolls = [stretchy_roll("a", 7), roll_with("b", 3, [mistyped_swatch])]
   lines = text_for(rolls, [2880, 1440, 2880, 1500, 1560])[6..]
   guess = "cover 1 to 1440 min, so its state after"
   expect lines.size == 5
@@ -52,6 +52,6 @@ test "each roll is warned of in turn, with its own different rests, shortest fir
 }
 
 test "a name can't add a line or a control character" {
-  lines = text_for([roll_json(`a\nStack 2\u001b[2J`, 1)], [5])
+  lines = text_for([stretchy_roll("a\nStack 2\u{1b}[2J", 1)], [5])
   expect lines.size == 2 and not lines[1].contains("\u{1b}")
 }
