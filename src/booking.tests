@@ -1,59 +1,57 @@
-import json
 import random
 import ./diary { booked_by_hand }
-import ./room { ClockTime }
-import ./samples { any_days_off, day_room, with_days_off }
+import ./room { ClockTime, Day }
+import ./samples { any_days_off, room_of }
 
 const sample_waits: List<Int> = [5, 30, 60, 900, 1440]
 
 // Gives each stack's table, and when its spreading and its cut begin.
-fn booked(room: Str, tasks: [(Int, Int)]) -> List<(Int, Int, Int)>? {
+fn booked(room: Room, tasks: [(Int, Int)]) -> List<(Int, Int, Int)>? {
   asked = tasks.map(((spread_minutes, need)) => Task { spread_minutes, need })
-  bookings = try book(json.decode<Room>(room), sample_waits, asked)
+  bookings = try book(room, sample_waits, asked)
   bookings.map(booking => (Int(booking.table), booking.spread_start, booking.cut_start))
 }
 
 test "a stack rests longer than it needs if the room is closed, and cuts may come out of order" {
-  expect booked(day_room, [(10, 900), (6, 5)]) == [(0, 480, 1930), (1, 490, 501)]
+  expect booked(room_of(), [(10, 900), (6, 5)]) == [(0, 480, 1930), (1, 490, 501)]
 }
 
 test "a stack waits for a table, which it gets at the minute when a cut ends" {
-  expect booked(day_room.replace("2", "1"), [(10, 5), (10, 5)]) == [(0, 480, 495), (0, 525, 540)]
+  expect booked(room_of(tables: 1), [(10, 5), (10, 5)]) == [(0, 480, 495), (0, 525, 540)]
 }
 
 test "a cut may end just as another begins, or as the room closes" {
-  expect booked(day_room, [(10, 60), (25, 5)]) == [(0, 480, 550), (1, 490, 520)]
-  expect booked(day_room.replace("17:00", "08:45"), [(10, 5)]) == [(0, 480, 495)]
+  expect booked(room_of(), [(10, 60), (25, 5)]) == [(0, 480, 550), (1, 490, 520)]
+  expect booked(room_of(closes: "08:45"), [(10, 5)]) == [(0, 480, 495)]
 }
 
 test "spreading isn't carried over to the next day" {
-  late = day_room.replace(`"opens"`, `"start": "16:50", "opens"`)
+  late = room_of(start: "16:50")
   expect booked(late, [(10, 5)]) == [(0, 1010, 1920)]
   expect booked(late, [(11, 5)]) == [(0, 1920, 1936)]
 }
 
 test "there's no booking if the spreading, the cut or the rest can never fit" {
-  expect booked(day_room, [(10, 5), (541, 5)]) is none
-  expect booked(day_room.replace("30", "541"), [(10, 5)]) is none
-  expect booked(day_room.replace("17:00", "08:39"), [(10, 900)]) is none
+  expect booked(room_of(), [(10, 5), (541, 5)]) is none
+  expect booked(Room { ..room_of(), cut_minutes: 541 }, [(10, 5)]) is none
+  expect booked(room_of(closes: "08:39"), [(10, 900)]) is none
 }
 
 test "neither spreading nor cutting is booked on a day off" {
-  room = with_days_off(day_room.replace(`"opens"`, `"start": "16:50", "opens"`), "[3, 2]")
+  room = room_of(start: "16:50", days_off: [3, 2])
   expect booked(room, [(each(10, 11), 5)]) is some([(0, 4800, _)])
 }
 
 test "if day 1 is off, work begins when the room next opens, whatever the start" {
-  room = day_room.replace(`"opens"`, `"start": "15:00", "opens"`)
   last = each(1, 2, 366)
-  expect booked(with_days_off(room, "{List.filled_by(last, at => at + 1)}"), [(10, 5)])
-    == [(0, last * 1440 + 480, last * 1440 + 495)]
+  room = room_of(start: "15:00", days_off: List.filled_by(last, at => Day(at + 1)))
+  expect booked(room, [(10, 5)]) == [(0, last * 1440 + 480, last * 1440 + 495)]
 }
 
 // When a stack that needs 15 h is spread and cut, in hours, if the longest wait is 24 h.
-fn with_long_rests(room: Str, days_off: Str, hours: [Int]) -> (Int, Int)? {
+fn with_long_rests(days_off: [Day], hours: [Int]) -> (Int, Int)? {
   task = Task { spread_minutes: 60, need: 900, long_rests: hours.map(rest => rest * 60) }
-  [only] = try book(json.decode<Room>(with_days_off(room, days_off)), sample_waits, [task]) else {
+  [only] = try book(room_of(days_off: days_off), sample_waits, [task]) else {
     panic("there's one task")
   }
 
@@ -61,17 +59,17 @@ fn with_long_rests(room: Str, days_off: Str, hours: [Int]) -> (Int, Int)? {
 }
 
 test "a rest may run past the longest wait by 24 h for each day off within it, and no more" {
-  expect with_long_rests(day_room, "[2, 3]", [72]) == (8, 81)
-  expect with_long_rests(day_room, "[2, 3]", [73]) == (80, 105)
+  expect with_long_rests([2, 3], [72]) == (8, 81)
+  expect with_long_rests([2, 3], [73]) == (80, 105)
 
   // Day 9 is off too, but isn't within the rest.
-  expect with_long_rests(day_room, "[2, 9]", [48]) == (8, 57)
-  expect with_long_rests(day_room, "[2, 9]", [49]) == (56, 81)
+  expect with_long_rests([2, 9], [48]) == (8, 57)
+  expect with_long_rests([2, 9], [49]) == (56, 81)
 }
 
 test "a stack that only a long rest fits waits for the day off, however far away that is" {
   day = each(2, 5, 366)
-  room = json.decode<Room>(with_days_off(day_room.replace("17:00", "09:00"), "[{day}]"))
+  room = room_of(closes: "09:00", days_off: [Day(day)])
   task = Task { spread_minutes: 10, need: 900, long_rests: [2880] }
   expect book(room, [900, 1500], [task]) is some([only])
     and (only.spread_start, only.rest()) == ((day - 2) * 1440 + 480, 2880)

@@ -130,3 +130,20 @@ pub fn any_days_off(edit rng: random.Rng) -> Set<Day> {
 }
 
 pub fn heights_of(split: Split) -> List<Int> { split.stacks.map(stack => stack.height()) }
+
+// The rest of this file is for files that no Job could stand for. A path is names and list indexes
+// with dots between them, such as "rolls.0.layers".
+
+// The JSON with `entry` at that path, exactly as it's written.
+pub fn with_entry(source: Str, path: Str, entry: Str) -> Text {
+  placeholder = json.from_text("the entry goes here")
+  var tree = json.decode<json.Tree>(source)
+  expect tree.put_at(path.split('.').list(), placeholder)
+  tree.json().replace(placeholder.json(), entry)
+}
+
+pub fn without_entry(source: Str, path: Str) -> Text {
+  var tree = json.decode<json.Tree>(source)
+  expect tree.remove_at(path.split('.').list()) is not none
+  tree.json()
+}
