@@ -7,17 +7,21 @@ import ./job { Job, Meters, Millimeters, Piece, Reading, RecoveryTest, Roll }
 import ./recovery
 import ./room { ClockTime, Room }
 import ./samples {
-  any_days_off, creeping_job, job_json, roll_json, room_of, stable_test, with_days_off, with_room,
+  any_days_off, clock, creeping_job, hopeless_job, interlock, jersey, knit, measured_swatch,
+  room_of, small_job, stable_roll, stretchy_roll, t_shirts, with_entry,
 }
 import ./spread { Cloth, Setup, Spread }
 
-fn with_job(source: Str, scene: fn()) {
+// The scene can run commands on a machine that has this text as job.json.
+fn with_job_file(source: Str, scene: fn()) {
   scenarios.run(main, autostart: false, files: [("job.json", source)], scene)
 }
 
+fn with_job(entered: Job, scene: fn()) { with_job_file(json.encode(entered), scene) }
+
 test "a job is read from a file or from standard input" with scenarios {
-  source = job_json([roll_json("navy", 2)])
-  with_job(source, () => {
+  source = json.encode(small_job([stretchy_roll("navy", 2)]))
+  with_job_file(source, () => {
     from_file = run_command("job.json")
     expect from_file.exit_code == 0
       and from_file.stdout.starts_with("Stack height: up to 1 layer, in 2 stacks\n")
@@ -26,7 +30,8 @@ test "a job is read from a file or from standard input" with scenarios {
 }
 
 test "a roll without a recovery test is refused by name" with scenarios {
-  with_job(job_json([roll_json("navy", 2), roll_json("red 7", 1, "")]), () => {
+  source = json.encode(small_job([stretchy_roll("navy", 2), stretchy_roll("red 7", 1)]))
+  with_job_file(with_entry(source, "rolls.1.recovery_tests", "[]"), () => {
     expect run_command("job.json") == CommandResult {
       exit_code: 2,
       stderr: "fabric-rest: no recovery test for roll \"red 7\"\n",
@@ -35,7 +40,7 @@ test "a roll without a recovery test is refused by name" with scenarios {
 }
 
 test "if nothing works, no wait is given and the exit code is 1" with scenarios {
-  with_job(job_json([roll_json("navy", 2)]).replace("0.2", "0"), () => {
+  with_job(hopeless_job(), () => {
     outcome = run_command("job.json")
     expect outcome.exit_code == 1 and outcome.stdout.starts_with("No stack height")
     expect outcome.stdout.contains("NOT a recommendation")
@@ -44,14 +49,14 @@ test "if nothing works, no wait is given and the exit code is 1" with scenarios 
 }
 
 test "if nothing works, the spreadsheet is said not to be a recommendation" with scenarios {
-  with_job(job_json([roll_json("navy", 2)]).replace("0.2", "0"), () => {
+  with_job(hopeless_job(), () => {
     outcome = run_command("--csv job.json")
     expect outcome.exit_code == 1 and outcome.stderr.contains("NOT a recommendation")
   })
 }
 
 test "a missing file or operand is refused" with scenarios {
-  with_job("", () => {
+  with_job_file("", () => {
     expect run_command("x")
       == CommandResult { exit_code: 2, stderr: "fabric-rest: \"x\": no such file or folder\n" }
     expect run_command("").exit_code == 2
@@ -63,7 +68,7 @@ data Row is csv.Csv { stack: Int, layer: Int, roll: Text, piece: Text, shrinkage
 
 test "a split order has each piece once, and within tolerance" with scenarios {
   (navy, gray) = (each(1, 4), each(1, 5))
-  with_job(job_json([roll_json("navy", navy), roll_json("gray, 2", gray, stable_test)]), () => {
+  with_job(small_job([stretchy_roll("navy", navy), stable_roll("gray, 2", gray)]), () => {
     outcome = run_command("--csv job.json")
     expect outcome.exit_code == 0 and outcome.stderr.starts_with("Stack height")
 
@@ -81,7 +86,8 @@ test "a split order has each piece once, and within tolerance" with scenarios {
 }
 
 test "a name can't put control characters on the terminal" with scenarios {
-  with_job(job_json([roll_json(`a\u001b[2J\u009b`, 1, each(stable_test, ""))]), () => {
+  source = json.encode(small_job([stable_roll("a\u{1b}[2J\u{9b}", 1)]))
+  with_job_file(each(source, with_entry(source, "rolls.0.recovery_tests", "[]")), () => {
     outcome = run_command(each("job.json", "--csv job.json"))
     expect not (outcome.stdout + outcome.stderr).chars.any(c => c == '\u{1b}' or c == '\u{9b}')
   })
@@ -227,11 +233,11 @@ fn expect_advice_holds(entered: Job) {
 
 test "what's printed is what laying the stacks by hand gives" (seed: u32) with scenarios {
   set_time_limit(120s)
-  with_job("", () => expect_advice_holds(any_job(seed)))
+  with_job_file("", () => expect_advice_holds(any_job(seed)))
 }
 
 test "the report follows the advice, with the spreadsheet's figures" with scenarios {
-  with_job(job_json([roll_json("navy", 2), roll_json("gray", 1, stable_test)]), () => {
+  with_job(small_job([stretchy_roll("navy", 2), stable_roll("gray", 1)]), () => {
     (text, sheet) = (run_command("job.json"), run_command("--csv job.json"))
     expect text.exit_code == 0
       and text.stderr == ""
@@ -311,64 +317,25 @@ test "a piece that peaks between two waits is out by less than 0.1 mm" {
 }
 
 test "a good room changes nothing, and a bad one is refused" with scenarios {
-  source = job_json([roll_json("navy", 2)])
+  entered = small_job([stretchy_roll("navy", 2)])
+  (source, with_room) = (json.encode(entered), json.encode(Job { ..entered, room: room_of() }))
   command = each("-", "--csv -")
-  with_job("", () => {
-    expect run_command(command, input: with_room(source)) == run_command(command, input: source)
+  with_job_file("", () => {
+    expect run_command(command, input: with_room) == run_command(command, input: source)
 
-    outcome = run_command(command, input: with_room(source, "\{}"))
+    outcome = run_command(command, input: with_entry(source, "room", "\{}"))
     expect outcome.exit_code == 2 and outcome.stdout == "" and outcome.stderr.contains("room")
   })
 }
 
 // These tests are about --schedule. The owner's cases come first.
 
-fn knit(name: Str, layers: Int, weight_gsm: F64, stretched_mm: F64, mm: [F64; 5]) -> Roll {
-  minutes = [1.0, 10.0, 60.0, 240.0, 1440.0]
-  readings = List.filled_by(5, at => Reading { minutes: minutes[at], mm: mm[at] })
-  swatch = RecoveryTest { tension_n_per_m: 20.0, stretched_mm, relaxed_mm: 500.0, readings }
-  Roll { name, weight_gsm, layers, recovery_tests: [swatch] }
-}
-
-fn jersey(layers: Int) -> Roll {
-  knit("navy jersey", layers, 160.0, 526.0, [515.0, 512.0, 507.5, 503.5, 500.5])
-}
-
-fn interlock(color: Str, layers: Int) -> Roll {
-  knit("{color} interlock", layers, 220.0, 512.0, [506.0, 504.5, 502.5, 501.0, 500.0])
-}
-
 fn lot_1(layers: Int) -> Roll {
   knit("lot 1", layers, 160.0, 518.2, [510.5, 508.4, 505.25, 502.45, 500.35])
 }
 
-fn t_shirts(rolls: [Roll], tables: Int, start: Str? = none) -> Job {
-  Job {
-    table_length_m: 6,
-    spreading_tension_n_per_m: 10.0,
-    tolerance_mm: 5,
-    max_stack_layers: 24,
-    rolls,
-    pieces: [
-      Piece { name: "front", start_m: 0.15, length_m: 0.72 },
-      Piece { name: "back", start_m: 2.6, length_m: 0.75 },
-      Piece { name: "sleeve", start_m: 3.4, length_m: 0.25 },
-      Piece { name: "neckband", start_m: 5.3, length_m: 0.45, tolerance_mm: 3 },
-    ],
-    room: Room {
-      tables,
-      cut_minutes: 30,
-      opens: clock("08:00"),
-      closes: clock("17:00"),
-      start: start.map(time => clock(time)),
-    },
-  }
-}
-
-fn clock(time: Str) -> ClockTime { json.decode<ClockTime>("\"{time}\"") }
-
-fn expect_schedule(source: Str, lines: [Str]) {
-  with_job(source, () => {
+fn expect_schedule(entered: Job, lines: [Str]) {
+  with_job(entered, () => {
     expect run_command("--schedule job.json")
       == CommandResult { exit_code: 0, stdout: lines.join("\n") + "\n" }
   })
@@ -376,7 +343,7 @@ fn expect_schedule(source: Str, lines: [Str]) {
 
 test "the worst roll doesn't hold up the rest" with scenarios {
   set_time_limit(120s)
-  expect_schedule(json.encode(t_shirts([jersey(10), interlock("gray", 6)], 2)), [
+  expect_schedule(t_shirts([jersey(10), interlock("gray", 6)]), [
     "Schedule: 2 stacks, all cut by day 2 08:40",
     "Stack 1, table 1: 10 of navy jersey. Spread day 1 08:00 to 08:10, rest 24 h (needs 15 h), cut day 2 08:10 to 08:40.",
     "Stack 2, table 2: 6 of gray interlock. Spread day 1 08:10 to 08:16, rest 25 min (needs 25 min), cut day 1 08:41 to 09:11.",
@@ -385,10 +352,11 @@ test "the worst roll doesn't hold up the rest" with scenarios {
 
 test "rolls share a stack, and one table is used twice" with scenarios {
   set_time_limit(120s)
-  var entered = t_shirts([interlock("gray", 6), interlock("white", 13)], 1, "15:00")
+  var entered =
+    t_shirts([interlock("gray", 6), interlock("white", 13)], room_of(tables: 1, start: "15:00"))
   entered.spreading_tension_n_per_m = 8.0
   (entered.max_stack_layers, entered.minutes_per_layer) = (10, 1.1)
-  expect_schedule(json.encode(entered), [
+  expect_schedule(entered, [
     "Schedule: 2 stacks, all cut by day 1 16:31",
     "Stack 1, table 1: 6 of gray interlock, 4 of white interlock. Spread day 1 15:00 to 15:11, rest 5 min (needs 5 min), cut day 1 15:16 to 15:46.",
     "Stack 2, table 1: 9 of white interlock. Spread day 1 15:46 to 15:56, rest 5 min (needs 5 min), cut day 1 16:01 to 16:31.",
@@ -398,8 +366,8 @@ test "rolls share a stack, and one table is used twice" with scenarios {
 test "each roll gets its own height, and a rest past its readings is warned of" with scenarios {
   set_time_limit(120s)
   lot_6 = knit("lot 6", 8, 160.0, 531.2, [518.0, 514.4, 509.0, 504.2, 500.6])
-  source = json.encode(t_shirts([lot_1(8), lot_6], 3))
-  expect_schedule(source.replace(`"cut_minutes":30`, `"cut_minutes":45`), [
+  entered = t_shirts([lot_1(8), lot_6], Room { ..room_of(tables: 3), cut_minutes: 45 })
+  expect_schedule(entered, [
     "Schedule: 3 stacks, all cut by day 3 09:42",
     "Stack 1, table 1: 8 of lot 1. Spread day 1 08:00 to 08:08, rest 2 h 45 min (needs 2 h 45 min), cut day 1 10:53 to 11:38.",
     "Stack 2, table 2: 4 of lot 6. Spread day 1 08:08 to 08:12, rest 48 h (needs 37 h), cut day 3 08:12 to 08:57.",
@@ -409,7 +377,7 @@ test "each roll gets its own height, and a rest past its readings is warned of" 
 }
 
 test "more stacks win if they're cut sooner" with scenarios {
-  expect_schedule(json.encode(t_shirts([jersey(3)], 3, "08:00")), [
+  expect_schedule(t_shirts([jersey(3)], room_of(tables: 3, start: "08:00")), [
     "Schedule: 3 stacks, all cut by day 1 13:33",
     "Stack 1, table 1: 1 of navy jersey. Spread day 1 08:00 to 08:01, rest 3 h 45 min (needs 3 h 45 min), cut day 1 11:46 to 12:16.",
     "Stack 2, table 2: 1 of navy jersey. Spread day 1 08:01 to 08:02, rest 4 h 30 min (needs 3 h 45 min), cut day 1 12:32 to 13:02.",
@@ -418,9 +386,9 @@ test "more stacks win if they're cut sooner" with scenarios {
 }
 
 test "spreading waits for the morning if no rest reaches it" with scenarios {
-  var entered = t_shirts([lot_1(6)], 2, "15:00")
+  var entered = t_shirts([lot_1(6)], room_of(start: "15:00"))
   (entered.max_stack_layers, entered.max_wait_hours) = (3, 8)
-  expect_schedule(json.encode(entered), [
+  expect_schedule(entered, [
     "Schedule: 2 stacks, all cut by day 2 11:36",
     "Stack 1, table 1: 3 of lot 1. Spread day 2 08:00 to 08:03, rest 2 h 30 min (needs 2 h 30 min), cut day 2 10:33 to 11:03.",
     "Stack 2, table 2: 3 of lot 1. Spread day 2 08:03 to 08:06, rest 3 h (needs 2 h 30 min), cut day 2 11:06 to 11:36.",
@@ -428,9 +396,9 @@ test "spreading waits for the morning if no rest reaches it" with scenarios {
 }
 
 test "if no schedule fits the hours, that's all that's printed" with scenarios {
-  var entered = t_shirts([jersey(2)], 2)
+  var entered = t_shirts([jersey(2)], room_of(closes: "10:00"))
   entered.max_wait_hours = 12
-  with_job(json.encode(entered).replace("17:00", "10:00"), () => {
+  with_job(entered, () => {
     message = "No schedule fits the room's hours.\n"
     expect run_command("--schedule job.json") == CommandResult { exit_code: 1, stdout: message }
     expect run_command("--schedule --csv job.json")
@@ -439,9 +407,9 @@ test "if no schedule fits the hours, that's all that's printed" with scenarios {
 }
 
 test "each row of a schedule's spreadsheet has its own stack's rest" with scenarios {
-  var entered = t_shirts([jersey(2), interlock("gray", 2)], 2, "16:00")
+  var entered = t_shirts([jersey(2), interlock("gray", 2)], room_of(start: "16:00"))
   (entered.max_stack_layers, entered.pieces) = (2, copy entered.pieces[1..3])
-  with_job(json.encode(entered), () => {
+  with_job(entered, () => {
     outcome = run_command("--schedule --csv job.json")
     expect outcome.exit_code == 0
       and outcome.stdout.lines() == [
@@ -461,19 +429,20 @@ test "each row of a schedule's spreadsheet has its own stack's rest" with scenar
 }
 
 test "a schedule needs a room, but an untested roll is named first" with scenarios {
-  (swatch, message) = each(
-    (stable_test, "--schedule needs the job to have a room"),
-    ("", `no recovery test for roll "gray"`),
+  tested = json.encode(small_job([stable_roll("gray", 2)]))
+  (source, message) = each(
+    (tested, "--schedule needs the job to have a room"),
+    (with_entry(tested, "rolls.0.recovery_tests", "[]"), `no recovery test for roll "gray"`),
   )
 
-  with_job(job_json([roll_json("gray", 2, swatch)]), () => {
+  with_job_file(source, () => {
     expect run_command(each("--schedule job.json", "--schedule --csv job.json"))
       == CommandResult { exit_code: 2, stderr: "fabric-rest: {message}\n" }
   })
 }
 
 test "if no split is safe, the answer is the one without --schedule" with scenarios {
-  with_job(with_room(job_json([roll_json("navy", 2)]).replace("0.2", "0")), () => {
+  with_job(Job { ..hopeless_job(), room: room_of() }, () => {
     command = each("job.json", "--csv job.json")
     expect run_command("--schedule {command}") == run_command(command)
     expect run_command(command).exit_code == 1
@@ -482,8 +451,8 @@ test "if no split is safe, the answer is the one without --schedule" with scenar
 
 test "a stack lies on its table over the weekend" with scenarios {
   set_time_limit(120s)
-  source = json.encode(t_shirts([jersey(10), interlock("gray", 6)], 2))
-  expect_schedule(with_days_off(source, "[2, 3]"), [
+  entered = t_shirts([jersey(10), interlock("gray", 6)], room_of(days_off: [2, 3]))
+  expect_schedule(entered, [
     "Schedule: 2 stacks, all cut by day 4 08:40",
     "Stack 1, table 1: 10 of navy jersey. Spread day 1 08:00 to 08:10, rest 72 h (needs 15 h), cut day 4 08:10 to 08:40.",
     "Stack 2, table 2: 6 of gray interlock. Spread day 1 08:10 to 08:16, rest 25 min (needs 25 min), cut day 1 08:41 to 09:11.",
@@ -493,8 +462,11 @@ test "a stack lies on its table over the weekend" with scenarios {
 
 test "a stack holds its table through the days off" with scenarios {
   set_time_limit(120s)
-  source = json.encode(t_shirts([jersey(10), interlock("gray", 6)], 1, "15:00"))
-  expect_schedule(with_days_off(source, "[3, 2]"), [
+  entered = t_shirts(
+    [jersey(10), interlock("gray", 6)],
+    room_of(tables: 1, start: "15:00", days_off: [3, 2]),
+  )
+  expect_schedule(entered, [
     "Schedule: 2 stacks, all cut by day 4 12:41",
     "Stack 1, table 1: 10 of navy jersey. Spread day 1 15:00 to 15:10, rest 68 h (needs 15 h), cut day 4 11:10 to 11:40.",
     "Stack 2, table 1: 6 of gray interlock. Spread day 4 11:40 to 11:46, rest 25 min (needs 25 min), cut day 4 12:11 to 12:41.",
@@ -504,9 +476,9 @@ test "a stack holds its table through the days off" with scenarios {
 
 test "only the days off within a rest lengthen it" with scenarios {
   set_time_limit(120s)
-  var entered = t_shirts([jersey(10), interlock("gray", 6)], 2)
+  var entered = t_shirts([jersey(10), interlock("gray", 6)], room_of(days_off: [2, 9]))
   entered.max_wait_hours = 16
-  expect_schedule(with_days_off(json.encode(entered), "[2, 9]"), [
+  expect_schedule(entered, [
     "Schedule: 2 stacks, all cut by day 3 09:00",
     "Stack 1, table 1: 10 of navy jersey. Spread day 1 15:50 to 16:00, rest 40 h (needs 15 h), cut day 3 08:00 to 08:30.",
     "Stack 2, table 2: 6 of gray interlock. Spread day 1 16:24 to 16:30, rest 40 h (needs 25 min), cut day 3 08:30 to 09:00.",
@@ -524,9 +496,9 @@ test "the weekend may come in the middle of an order" with scenarios {
     knit("lot 6", 4, 160.0, 531.2, [518.0, 514.4, 509.0, 504.2, 500.6]),
   ]
 
-  var entered = t_shirts(lots, 2)
+  var entered = t_shirts(lots, room_of(days_off: [3, 4]))
   entered.max_stack_layers = 30
-  expect_schedule(with_days_off(json.encode(entered), "[3, 4]"), [
+  expect_schedule(entered, [
     "Schedule: 4 stacks, all cut by day 5 09:12",
     "Stack 1, table 1: 4 of lot 3. Spread day 1 08:00 to 08:04, rest 7 h (needs 7 h), cut day 1 15:04 to 15:34.",
     "Stack 2, table 2: 4 of lot 4. Spread day 1 08:04 to 08:08, rest 24 h (needs 11 h), cut day 2 08:08 to 08:38.",
@@ -537,18 +509,18 @@ test "the weekend may come in the middle of an order" with scenarios {
 }
 
 test "no schedule fits if even the longer rests miss the room's hours" with scenarios {
-  var entered = t_shirts([jersey(2)], 2)
+  var entered = t_shirts([jersey(2)], room_of(closes: "10:00", days_off: [2, 3]))
   entered.max_wait_hours = 12
-  with_job(with_days_off(json.encode(entered).replace("17:00", "10:00"), "[2, 3]"), () => {
+  with_job(entered, () => {
     expect run_command("--schedule job.json")
       == CommandResult { exit_code: 1, stdout: "No schedule fits the room's hours.\n" }
   })
 }
 
 test "the spreadsheet goes by the whole time on the table" with scenarios {
-  var entered = t_shirts([jersey(2)], 2, "16:00")
+  var entered = t_shirts([jersey(2)], room_of(start: "16:00", days_off: [2, 3]))
   entered.pieces = copy entered.pieces[1..3]
-  with_job(with_days_off(json.encode(entered), "[2, 3]"), () => {
+  with_job(entered, () => {
     outcome = run_command("--schedule --csv job.json")
     expect outcome.exit_code == 0
       and outcome.stdout.lines() == [
@@ -570,7 +542,7 @@ test "a stack isn't left over a weekend that would spoil it" with scenarios {
   )
 
   room = room_of(start: "16:00", days_off: [2, 3])
-  with_job(json.encode(Job { ..creeping_job(tolerance), room, max_wait_hours: 48 }), () => {
+  with_job(Job { ..creeping_job(tolerance), room, max_wait_hours: 48 }, () => {
     outcome = run_command("--schedule --csv job.json")
     expect outcome.exit_code == 0 and outcome.stderr.contains("Spread {times} (needs")
     expect outcome.stdout.lines()[1..].all(row => row.ends_with(",yes"))
@@ -579,8 +551,8 @@ test "a stack isn't left over a weekend that would spoil it" with scenarios {
 
 test "if day 1 is off, work begins on the first working day" with scenarios {
   set_time_limit(120s)
-  source = json.encode(t_shirts([jersey(10), interlock("gray", 6)], 2, "15:00"))
-  expect_schedule(with_days_off(source, "[1, 5]"), [
+  entered = t_shirts([jersey(10), interlock("gray", 6)], room_of(start: "15:00", days_off: [1, 5]))
+  expect_schedule(entered, [
     "Schedule: 2 stacks, all cut by day 3 08:40",
     "Stack 1, table 1: 10 of navy jersey. Spread day 2 08:00 to 08:10, rest 24 h (needs 15 h), cut day 3 08:10 to 08:40.",
     "Stack 2, table 2: 6 of gray interlock. Spread day 2 08:10 to 08:16, rest 25 min (needs 25 min), cut day 2 08:41 to 09:11.",
@@ -588,8 +560,8 @@ test "if day 1 is off, work begins on the first working day" with scenarios {
 }
 
 test "a day off that's given twice is refused, even without --schedule" with scenarios {
-  source = json.encode(t_shirts([jersey(10), interlock("gray", 6)], 2))
-  with_job(with_days_off(source, "[2, 3, 2]"), () => {
+  source = json.encode(t_shirts([jersey(10), interlock("gray", 6)]))
+  with_job_file(with_entry(source, "room.days_off", "[2, 3, 2]"), () => {
     expect run_command(each("job.json", "--schedule job.json")) == CommandResult {
       exit_code: 2,
       stderr: "fabric-rest: \"room.days_off[2]\": appears twice\n",
@@ -598,7 +570,7 @@ test "a day off that's given twice is refused, even without --schedule" with sce
 }
 
 test "days off change nothing without --schedule, or if there are none" with scenarios {
-  source = with_room(job_json([roll_json("navy", 2)]))
+  source = json.encode(Job { ..small_job([stretchy_roll("navy", 2)]), room: room_of() })
   (command, days) = each(
     ("-", "[2, 3]"),
     ("--csv -", "[2, 3]"),
@@ -606,10 +578,10 @@ test "days off change nothing without --schedule, or if there are none" with sce
     ("--schedule --csv -", "null"),
   )
 
-  with_job("", () => {
+  with_job_file("", () => {
     before = run_command(command, input: source)
     expect before.exit_code == 0
-      and run_command(command, input: with_days_off(source, days)) == before
+      and run_command(command, input: with_entry(source, "room.days_off", days)) == before
   })
 }
 
@@ -709,7 +681,7 @@ test "following the printed schedule spoils nothing and books nothing twice" (se
     with scenarios {
   set_time_limit(120s)
   (entered, room) = any_job_with_room(seed)
-  with_job("", () => expect_schedule_holds(entered, room))
+  with_job_file("", () => expect_schedule_holds(entered, room))
 }
 
 test "nor does it with days off, on which nobody works" (seed: u32) with scenarios {
@@ -721,26 +693,16 @@ test "nor does it with days off, on which nobody works" (seed: u32) with scenari
 
   // This is long enough for a stack to be cut on the morning after a day off.
   entered.max_wait_hours = 24
-  with_job("", () => expect_schedule_holds(entered, room))
+  with_job_file("", () => expect_schedule_holds(entered, room))
 }
 
 // The rest of this file has the owner's cases of faults in the advice and its warnings.
 
-// Each reading is its minutes and its length.
-fn swatch_of(stretched_mm: F64, readings: [(F64, F64)]) -> RecoveryTest {
-  RecoveryTest {
-    tension_n_per_m: 20.0,
-    stretched_mm,
-    relaxed_mm: 500.0,
-    readings: readings.map(((minutes, mm)) => Reading { minutes, mm }),
-  }
-}
-
 test "a long gap between readings is warned of, and the wait stays" with scenarios {
-  swatch = swatch_of(514.5, [(1.0, 507.0), (1440.0, 500.0), (2880.0, 500.0)])
-  var entered = t_shirts([Roll { ..jersey(8), recovery_tests: [swatch] }], 2)
+  swatch = measured_swatch(514.5, [(1.0, 507.0), (1440.0, 500.0), (2880.0, 500.0)])
+  var entered = t_shirts([Roll { ..jersey(8), recovery_tests: [swatch] }])
   entered.pieces.truncate(3)
-  expect_schedule(json.encode(entered), [
+  expect_schedule(entered, [
     "Schedule: 1 stack, all cut by day 1 08:53",
     "Stack 1, table 1: 8 of navy jersey. Spread day 1 08:00 to 08:08, rest 15 min (needs 15 min), cut day 1 08:23 to 08:53.",
     `Warning: roll "navy jersey" has no reading between 1 and 1440 min, so the wait may be too short.`,
@@ -749,9 +711,9 @@ test "a long gap between readings is warned of, and the wait stays" with scenari
 
 test "so is a late first reading, even if the wait is past it" with scenarios {
   set_time_limit(120s)
-  swatch = swatch_of(526.0, [(240.0, 503.5), (600.0, 501.5), (1440.0, 500.5)])
-  entered = t_shirts([Roll { ..jersey(10), recovery_tests: [swatch] }, interlock("gray", 6)], 2)
-  with_job(json.encode(entered), () => {
+  swatch = measured_swatch(526.0, [(240.0, 503.5), (600.0, 501.5), (1440.0, 500.5)])
+  entered = t_shirts([Roll { ..jersey(10), recovery_tests: [swatch] }, interlock("gray", 6)])
+  with_job(entered, () => {
     outcome = run_command("job.json")
     expect outcome.exit_code == 0
       and outcome.stdout.lines()[..5] == [
@@ -766,12 +728,12 @@ test "so is a late first reading, even if the wait is past it" with scenarios {
 
 test "a gap ends past 10 min and 30 times its start, and no other test fills it" with scenarios {
   tests: List<List<RecoveryTest>> = [
-    [swatch_of(512.0, [(10.0, 504.5), (300.0, 501.0), (1440.0, 500.0)])],
-    [swatch_of(512.0, [(1440.0, 500.0), (240.0, 501.0), (11.0, 504.5)])],
-    [swatch_of(512.0, [(1.0, 506.0), (31.0, 503.5), (1440.0, 500.0)])],
+    [measured_swatch(512.0, [(10.0, 504.5), (300.0, 501.0), (1440.0, 500.0)])],
+    [measured_swatch(512.0, [(1440.0, 500.0), (240.0, 501.0), (11.0, 504.5)])],
+    [measured_swatch(512.0, [(1.0, 506.0), (31.0, 503.5), (1440.0, 500.0)])],
     [
-      swatch_of(512.0, [(1.0, 506.0), (1440.0, 500.0), (2880.0, 500.0)]),
-      swatch_of(512.0, [(10.0, 504.5), (60.0, 502.5), (240.0, 501.0)]),
+      measured_swatch(512.0, [(1.0, 506.0), (1440.0, 500.0), (2880.0, 500.0)]),
+      measured_swatch(512.0, [(10.0, 504.5), (60.0, 502.5), (240.0, 501.0)]),
     ],
   ]
 
@@ -779,7 +741,7 @@ test "a gap ends past 10 min and 30 times its start, and no other test fills it"
     Roll { name: "lot {at + 1}", weight_gsm: 220.0, layers: 2, recovery_tests: tests[at] }
   })
 
-  expect_schedule(json.encode(Job { ..t_shirts(lots, 4), max_stack_layers: 2 }), [
+  expect_schedule(Job { ..t_shirts(lots, room_of(tables: 4)), max_stack_layers: 2 }, [
     "Schedule: 4 stacks, all cut by day 1 10:23",
     "Stack 1, table 1: 2 of lot 1. Spread day 1 08:00 to 08:02, rest 15 min (needs 15 min), cut day 1 08:17 to 08:47.",
     "Stack 2, table 2: 2 of lot 2. Spread day 1 08:02 to 08:04, rest 45 min (needs 15 min), cut day 1 08:49 to 09:19.",
@@ -792,7 +754,8 @@ test "a gap ends past 10 min and 30 times its start, and no other test fills it"
 }
 
 fn with_gray_test(form: Str) -> Text {
-  job_json([roll_json("navy jersey", 10), roll_json("gray interlock", 6, form)])
+  entered = small_job([stretchy_roll("navy jersey", 10), stretchy_roll("gray interlock", 6)])
+  with_entry(json.encode(entered), "rolls.1.recovery_tests.0", form)
 }
 
 test "a form with nothing filled in is no test" with scenarios {
@@ -801,7 +764,7 @@ test "a form with nothing filled in is no test" with scenarios {
       "readings": [{"minutes": null, "mm": null}]}
     `
 
-  with_job(with_gray_test(form), () => {
+  with_job_file(with_gray_test(form), () => {
     expect run_command("job.json") == CommandResult {
       exit_code: 2,
       stderr: "fabric-rest: no recovery test for roll \"gray interlock\"\n",
@@ -816,7 +779,7 @@ test "a half-filled form is refused for what it lacks, and by its roll's name" w
     `
 
   reason = `"rolls[1].recovery_tests[0].readings[0].mm": is null`
-  with_job(with_gray_test(form), () => {
+  with_job_file(with_gray_test(form), () => {
     expect run_command("job.json")
       == CommandResult { exit_code: 2, stderr: "fabric-rest: roll \"gray interlock\": {reason}\n" }
   })
@@ -831,8 +794,8 @@ fn advice_and_rows(entered: Job) -> (List<Text>, List<TimedRow>) {
 
 test "of two splits with as many stacks, the one that's ready sooner wins" with scenarios {
   set_time_limit(120s)
-  usual = t_shirts([jersey(10), interlock("gray", 6)], 2)
-  with_job("", () => {
+  usual = t_shirts([jersey(10), interlock("gray", 6)])
+  with_job_file("", () => {
     (advice, rows) = advice_and_rows(Job { ..usual, max_stack_layers: 10, tolerance_mm: 8 })
     expect advice == [
       "Stack height: up to 10 layers, in 2 stacks",
@@ -847,10 +810,10 @@ test "of two splits with as many stacks, the one that's ready sooner wins" with 
 
 test "one hard roll doesn't lower the other rolls' stacks" with scenarios {
   set_time_limit(120s)
-  var entered = t_shirts([jersey(4), interlock("gray", 12)], 2)
+  var entered = t_shirts([jersey(4), interlock("gray", 12)])
   (entered.tolerance_mm, entered.max_stack_layers) = (4, 40)
   entered.pieces.truncate(2)
-  with_job("", () => {
+  with_job_file("", () => {
     (advice, rows) = advice_and_rows(entered)
     expect advice == [
       "Stack height: up to 12 layers, in 3 stacks",
@@ -865,11 +828,11 @@ test "one hard roll doesn't lower the other rolls' stacks" with scenarios {
 
 test "nor does one at the end of the order" with scenarios {
   set_time_limit(120s)
-  var entered = t_shirts(["gray", "white", "red"].map(color => interlock(color, 5)), 2)
+  var entered = t_shirts(["gray", "white", "red"].map(color => interlock(color, 5)))
   entered.rolls.push(jersey(5))
   (entered.tolerance_mm, entered.max_stack_layers) = (4, 12)
   entered.pieces = [entered.pieces[1]]
-  with_job("", () => {
+  with_job_file("", () => {
     (advice, rows) = advice_and_rows(entered)
     expect advice[..2] == [
       "Stack height: up to 5 layers, in 6 stacks",

@@ -66,6 +66,36 @@ pub fn creeping_job(front_tolerance: Tolerance) -> Job {
   entered
 }
 
+pub fn knit(name: Str, layers: Int, weight_gsm: F64, stretched_mm: F64, mm: [F64; 5]) -> Roll {
+  Roll { name, weight_gsm, layers, recovery_tests: [day_long_swatch(stretched_mm, mm)] }
+}
+
+// This roll, the interlock and the T-shirts are those of examples/t-shirts.json.
+pub fn jersey(layers: Int) -> Roll {
+  knit("navy jersey", layers, 160.0, 526.0, [515.0, 512.0, 507.5, 503.5, 500.5])
+}
+
+pub fn interlock(color: Str, layers: Int) -> Roll {
+  knit("{color} interlock", layers, 220.0, 512.0, [506.0, 504.5, 502.5, 501.0, 500.0])
+}
+
+pub fn t_shirts(rolls: [Roll], room: Room = room_of()) -> Job {
+  Job {
+    table_length_m: 6,
+    spreading_tension_n_per_m: 10.0,
+    tolerance_mm: 5,
+    max_stack_layers: 24,
+    rolls,
+    pieces: [
+      Piece { name: "front", start_m: 0.15, length_m: 0.72 },
+      Piece { name: "back", start_m: 2.6, length_m: 0.75 },
+      Piece { name: "sleeve", start_m: 3.4, length_m: 0.25 },
+      Piece { name: "neckband", start_m: 5.3, length_m: 0.45, tolerance_mm: 3 },
+    ],
+    room,
+  }
+}
+
 pub fn clock(time: Str) -> ClockTime { json.decode<ClockTime>("\"{time}\"") }
 
 pub fn room_of(
@@ -82,44 +112,6 @@ pub fn room_of(
     start: start.map(time => clock(time)),
     days_off: days_off.map(days => Set.of(days)),
   }
-}
-
-pub const jersey_test = `
-  {"tension_n_per_m": 20, "stretched_mm": 530, "relaxed_mm": 500, "readings": [
-    {"minutes": 1, "mm": 515}, {"minutes": 10, "mm": 512}, {"minutes": 60, "mm": 507.5},
-    {"minutes": 240, "mm": 503.5}, {"minutes": 1440, "mm": 500.5}]}
-  `
-
-pub const stable_test = `
-  {"tension_n_per_m": 20, "stretched_mm": 505, "relaxed_mm": 500, "readings": [
-    {"minutes": 1, "mm": 501}, {"minutes": 30, "mm": 500.4}, {"minutes": 1440, "mm": 500}]}
-  `
-
-pub fn roll_json(name: Str, layers: Int, recovery_test: Str = jersey_test) -> Text {
-  `{"name": "NAME", "weight_gsm": 180, "layers": LAYERS, "recovery_tests": [TEST]}`
-    .replace("NAME", name)
-    .replace("LAYERS", "{layers}")
-    .replace("TEST", recovery_test)
-}
-
-const job_template = `
-  {"table_length_m": 4, "spreading_tension_n_per_m": 10, "tolerance_mm": 4, "max_stack_layers": 3,
-    "max_wait_hours": 12, "rolls": [ROLLS], "pieces": [
-    {"name": "front", "start_m": 0.2, "length_m": 0.7},
-    {"name": "back", "start_m": 1.6, "length_m": 0.75}]}
-  `
-
-pub const day_room = `{"tables": 2, "cut_minutes": 30, "opens": "08:00", "closes": "17:00"}`
-
-pub fn with_room(job: Str, room: Str = day_room) -> Text {
-  job.replace(`"rolls"`, "\"room\": {room}, \"rolls\"")
-}
-
-pub fn job_json(rolls: [Text]) -> Text { job_template.replace("ROLLS", rolls.join(", ")) }
-
-// `job` may also be just a room. `days` is in JSON.
-pub fn with_days_off(job: Str, days: Str) -> Text {
-  job.replace(`"opens"`, "\"days_off\": {days}, \"opens\"")
 }
 
 // Up to four of the first week's days, in any order.
