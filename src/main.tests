@@ -1,23 +1,31 @@
-// These tests run the real main on a simulated machine.
+// These tests run the real main on a simulated machine. This file has the command's basics, and
+// those in command/ each have one subject.
 import csv
 import json
-import random
 import server/scenarios { CommandResult, run_command }
-import ./job { Job, Meters, Millimeters, Piece, Reading, RecoveryTest, Roll }
-import ./recovery
-import ./room { ClockTime, Room }
+import ./job { Job, Millimeters, RecoveryTest, Roll }
+import ./room { Room }
 import ./samples {
-  any_days_off, clock, creeping_job, hopeless_job, interlock, jersey, knit, measured_swatch,
-  room_of, small_job, stable_roll, stretchy_roll, t_shirts, with_entry,
+  creeping_job, hopeless_job, interlock, jersey, knit, measured_swatch, room_of, small_job,
+  stable_roll, stretchy_roll, t_shirts, with_entry,
 }
-import ./spread { Cloth, Setup, Spread }
 
 // The scene can run commands on a machine that has this text as job.json.
-fn with_job_file(source: Str, scene: fn()) {
+pub fn with_job_file(source: Str, scene: fn()) {
   scenarios.run(main, autostart: false, files: [("job.json", source)], scene)
 }
 
-fn with_job(entered: Job, scene: fn()) { with_job_file(json.encode(entered), scene) }
+pub fn with_job(entered: Job, scene: fn()) { with_job_file(json.encode(entered), scene) }
+
+// A row of what --csv prints.
+pub data Row is csv.Csv {
+  stack: Int,
+  layer: Int,
+  roll: Text,
+  piece: Text,
+  wait_minutes: Int,
+  shrinkage_mm: F64,
+}
 
 test "a job is read from a file or from standard input" with scenarios {
   source = json.encode(small_job([stretchy_roll("navy", 2)]))
@@ -64,8 +72,6 @@ test "a missing file or operand is refused" with scenarios {
   })
 }
 
-data Row is csv.Csv { stack: Int, layer: Int, roll: Text, piece: Text, shrinkage_mm: F64 }
-
 test "a split order has each piece once, and within tolerance" with scenarios {
   (navy, gray) = (each(1, 4), each(1, 5))
   with_job(small_job([stretchy_roll("navy", navy), stable_roll("gray, 2", gray)]), () => {
@@ -93,149 +99,6 @@ test "a name can't put control characters on the terminal" with scenarios {
   })
 }
 
-fn any_swatch(edit rng: random.Rng) -> RecoveryTest {
-  (stretch, creep_minutes) = (3.0 + 25.0 * rng.float(), 3.0 + 30.0 * rng.float())
-  RecoveryTest {
-    tension_n_per_m: 15.0 + 10.0 * rng.float(),
-    stretched_mm: 500.0 + stretch,
-    relaxed_mm: 500.0,
-    readings: [2.0, 15.0, 60.0].map(minutes => {
-      Reading { minutes, mm: 500.0 + 0.6 * stretch * (-minutes / creep_minutes).exp() }
-    }),
-  }
-}
-
-// Every number is drawn, so none can be mistaken for another or for a default.
-fn any_job(seed: u32) -> Job {
-  var rng = random.new(seed), rolls = List<Roll>()
-  for name in ["navy", "gray"] {
-    var recovery_tests = List<RecoveryTest>()
-    for _ in 0..rng.between(1, 2) { recovery_tests.push(any_swatch(edit rng)) }
-    weight_gsm = 100.0 + 250.0 * rng.float()
-    rolls.push(Roll { name, weight_gsm, layers: rng.between(1, 3), recovery_tests })
-  }
-
-  var pieces = List<Piece>()
-  for name in ["front", "back"] {
-    start_m = Meters.units(rng.between(50, 2000))
-    pieces.push(Piece { name, start_m, length_m: Meters.units(rng.between(200, 900)) })
-  }
-
-  pieces[rng.below(2)].tolerance_mm = Millimeters.units(rng.between(5, 50))
-  Job {
-    table_length_m: Meters.units(rng.between(3000, 7000)),
-    spreading_tension_n_per_m: 4.0 + 12.0 * rng.float(),
-    tolerance_mm: Millimeters.units(rng.between(5, 50)),
-    max_stack_layers: rng.between(2, 4),
-    max_wait_hours: 1,
-    minutes_per_layer: 0.5 + 8.0 * rng.float(),
-    table_friction: 0.1 + 0.3 * rng.float(),
-    layer_friction: 0.2 + 0.6 * rng.float(),
-    rolls,
-    pieces,
-  }
-}
-
-// Lays the rolls of these names as a supervisor would, with none of the model's or the plan's code.
-fn laid_by_hand(entered: Job, names: [Text]) -> Spread {
-  var pile = Spread(Setup {
-    table_length: F64(entered.table_length_m),
-    tension: entered.spreading_tension_n_per_m,
-    table_friction: entered.table_friction,
-    layer_friction: entered.layer_friction,
-  })
-
-  for level, name in names {
-    roll = entered.rolls.first_where(roll => roll.name == name) else panic("it was entered")
-    if level > 0 { pile.rest(entered.minutes_per_layer) }
-    pile.lay(Cloth { fabric: recovery.fit(roll.recovery_tests), weight_gsm: roll.weight_gsm })
-  }
-
-  pile
-}
-
-// In millimeters, for each piece of each layer from the bottom up.
-fn shrinkages_by_hand(entered: Job, pile: Spread, height: Size) -> List<F64> {
-  var found = List<F64>()
-  for level in 0..height {
-    for piece in entered.pieces {
-      (start, end) = (F64(piece.start_m), F64(piece.start_m + piece.length_m))
-      found.push(1000.0 * pile.shrinkage(level, start, end))
-    }
-  }
-
-  found
-}
-
-data TimedRow is csv.Csv {
-  stack: Int,
-  roll: Text,
-  piece: Text,
-  wait_minutes: Int,
-  shrinkage_mm: F64,
-}
-
-// The height of each stack that the advice says to spread.
-fn advised_heights(advice: Str) -> List<Int> {
-  (_, listed) = advice.cut_text("Spread exactly these, in order: ")
-  line = (listed else return []).lines()[0]
-  line.split_text(", then ").list().flat_map(part => {
-    [count, height] =
-      part.words().filter_map(word => word.to_int()) else panic("it has two numbers")
-    List.filled(count, height)
-  })
-}
-
-// Follows the advice that's printed for a job whose longest wait is an hour.
-fn expect_advice_holds(entered: Job) {
-  outcome = run_command("--csv -", input: json.encode(entered))
-  rows = csv.decode<TimedRow>(outcome.stdout, ',')
-  ordered = entered.rolls.flat_map(roll => List.filled(roll.layers, roll.name))
-  expect rows.map(row => "{row.roll} {row.piece}")
-    == ordered.flat_map(roll => entered.pieces.map(piece => "{roll} {piece.name}"))
-
-  wait = rows[0].wait_minutes
-  tolerances = entered.pieces.map(piece => F64(piece.tolerance_mm else entered.tolerance_mm))
-  var spoiled_at = Set<Int>()
-  for stack in rows.chunks_by(row => row.stack) {
-    names = stack.filter(row => row.piece == "front").map(row => row.roll)
-    expect names.size <= entered.max_stack_layers
-
-    var pile = laid_by_hand(entered, names)
-    for minutes in 5..=60 by 5 {
-      pile.rest(5.0)
-      for at, mm in shrinkages_by_hand(entered, pile, names.size) {
-        if mm.abs() > tolerances[at % 2] { spoiled_at.add(minutes) }
-        if minutes == wait {
-          printed = stack[at].shrinkage_mm
-          expect printed.abs() >= mm.abs() - 1e-9 and (printed - mm).abs() <= 0.1 + 1e-9
-        }
-      }
-    }
-  }
-
-  last_spoiled = spoiled_at.keys().max() else 0
-  if last_spoiled == 60 {
-    expect outcome.exit_code == 1 and wait == 60
-    expect outcome.stderr.starts_with("No stack height")
-      and not outcome.stderr.contains("Resting time")
-  } else {
-    expect outcome.exit_code == 0 and wait == last_spoiled + 5
-
-    // The advice alone leads to the stacks that were just laid, and to no others.
-    expect advised_heights(outcome.stderr)
-      == rows.chunks_by(row => row.stack).map(stack => stack.size / entered.pieces.size)
-    expect outcome.stderr.contains(
-      "\nResting time: {if wait < 60 { "{wait} min" } else { "1 h" }} from "
-    )
-  }
-}
-
-test "what's printed is what laying the stacks by hand gives" (seed: u32) with scenarios {
-  set_time_limit(120s)
-  with_job_file("", () => expect_advice_holds(any_job(seed)))
-}
-
 test "the report follows the advice, with the spreadsheet's figures" with scenarios {
   with_job(small_job([stretchy_roll("navy", 2), stable_roll("gray", 1)]), () => {
     (text, sheet) = (run_command("job.json"), run_command("--csv job.json"))
@@ -251,71 +114,6 @@ test "the report follows the advice, with the spreadsheet's figures" with scenar
   })
 }
 
-// The proofs cover only the waits that are tried, and a supervisor may cut between two of them.
-test "a later cut is within tolerance between the waits that are tried too" {
-  set_time_limit(120s)
-  var entered = any_job(u32(each(0..8)))
-  (entered.max_wait_hours, entered.tolerance_mm) = (6, 4)
-
-  // The pieces are moved clear of the ends, so that each of these jobs has a wait.
-  entered.table_length_m += 0.2
-  for edit piece in entered.pieces {
-    piece = Piece { ..piece, start_m: piece.start_m + 0.1, tolerance_mm: none }
-  }
-
-  model = Model(entered)
-  chosen = plan.recommend(model)
-  expect chosen.ready is not none
-  for stack in chosen.split.stacks {
-    names = model.layer_rolls[stack.start..stack.end].map(roll => Text(entered.rolls[roll].name))
-    var pile = laid_by_hand(entered, names), rested = 0
-    for minutes in model.waits {
-      if rested >= chosen.shown_cut().minutes {
-        var between = copy pile
-        between.rest(F64(minutes - rested) / 2.0)
-        expect shrinkages_by_hand(entered, between, names.size).all(mm => mm.abs() <= 4.0)
-      }
-
-      pile.rest(F64(minutes - rested))
-      rested = minutes
-    }
-  }
-}
-
-// The worst case that a random search found. The bottom layer is squeezed more and more, until its
-// end creeps in from under the piece. The digits matter, since the peak is so narrow.
-const peaking_job = `
-  {"table_length_m": 8.1, "spreading_tension_n_per_m": 6.131045, "tolerance_mm": 9.5,
-    "max_stack_layers": 6, "max_wait_hours": 4, "minutes_per_layer": 2,
-    "table_friction": 0.351517, "layer_friction": 0.81983,
-    "pieces": [{"name": "front", "start_m": 0.32, "length_m": 0.93}], "rolls": [
-    {"name": "a", "weight_gsm": 201.9, "layers": 2, "recovery_tests": [
-      {"tension_n_per_m": 7.600407, "stretched_mm": 549, "relaxed_mm": 500, "readings": [
-        {"minutes": 1, "mm": 515.2}, {"minutes": 3, "mm": 510.3}, {"minutes": 10, "mm": 502.6},
-        {"minutes": 30, "mm": 500.1}, {"minutes": 120, "mm": 500}]}]},
-    {"name": "b", "weight_gsm": 357.13, "layers": 2, "recovery_tests": [
-      {"tension_n_per_m": 8.988498, "stretched_mm": 523, "relaxed_mm": 500, "readings": [
-        {"minutes": 1, "mm": 514.2}, {"minutes": 3, "mm": 512.3}, {"minutes": 10, "mm": 507.5},
-        {"minutes": 30, "mm": 501.8}, {"minutes": 120, "mm": 500}]}]},
-    {"name": "c", "weight_gsm": 147.655, "layers": 2, "recovery_tests": [
-      {"tension_n_per_m": 11.936573, "stretched_mm": 533, "relaxed_mm": 500, "readings": [
-        {"minutes": 1, "mm": 523.8}, {"minutes": 3, "mm": 520.9}, {"minutes": 10, "mm": 513.3},
-        {"minutes": 30, "mm": 503.6}, {"minutes": 120, "mm": 500}]}]}]}
-  `
-
-// This is why rule 1 in NOTES.md promises only the waits that are tried.
-test "a piece that peaks between two waits is out by less than 0.1 mm" {
-  entered = job.read(peaking_job)
-  chosen = plan.recommend(Model(entered))
-  expect chosen.split.stacks.size == 1 and chosen.shown_cut().minutes == 25
-
-  var pile = laid_by_hand(entered, ["a", "a", "b", "b", "c", "c"])
-  for _ in 0..5 { pile.rest(5.0) }
-  pile.rest(1.0)
-  expect shrinkages_by_hand(entered, pile, 6).map(mm => mm.abs()).max() is some(worst)
-    and 9.5 < worst < 9.6
-}
-
 test "a good room changes nothing, and a bad one is refused" with scenarios {
   entered = small_job([stretchy_roll("navy", 2)])
   (source, with_room) = (json.encode(entered), json.encode(Job { ..entered, room: room_of() }))
@@ -327,8 +125,6 @@ test "a good room changes nothing, and a bad one is refused" with scenarios {
     expect outcome.exit_code == 2 and outcome.stdout == "" and outcome.stderr.contains("room")
   })
 }
-
-// These tests are about --schedule. The owner's cases come first.
 
 fn lot_1(layers: Int) -> Roll {
   knit("lot 1", layers, 160.0, 518.2, [510.5, 508.4, 505.25, 502.45, 500.35])
@@ -585,119 +381,6 @@ test "days off change nothing without --schedule, or if there are none" with sce
   })
 }
 
-// A stack's line, as a supervisor would read it. Times are minutes from day 1's midnight.
-data Line { table: Int, rolls: List<Text>, spread: (Int, Int), cut: (Int, Int) }
-
-// Reads "day 2 08:10 to 08:40" from the start of the text.
-fn span_of(text: Str) -> (Int, Int) {
-  ["day", day, from, "to", until, ..] = text.words().list() else panic("it's a span")
-  midnight = 1440 * ((day.to_int() else panic("it's a day")) - 1)
-  (midnight + clock(from).minute, midnight + clock(until.trim_chars(ascii_set(",."))).minute)
-}
-
-fn after(text: Str, marker: Str) -> Str { text.cut_text(marker).1 else panic("it has the marker") }
-
-fn read_line(line: Str) -> Line {
-  rolls = after(line, ": ").cut('.').0.split_text(", ").list().flat_map(part => {
-    List.filled(part.cut(' ').0.to_int() else panic("it's a count"), Text(after(part, " of ")))
-  })
-
-  table = after(line, "table ").cut(':').0.to_int() else panic("it's a table")
-  Line { table, rolls, spread: span_of(after(line, "Spread ")), cut: span_of(after(line, "cut ")) }
-}
-
-// Marks off each minute of the span, none of which may be taken already.
-fn occupy(edit taken: Set<(Text, Int)>, what: Str, span: (Int, Int)) {
-  for minute in span.0..span.1 { expect taken.add((Text(what), minute)) }
-}
-
-// The steps are those of the notes, since other steps would give slightly different figures.
-fn rest_by_hand(edit pile: Spread, rest: Int) {
-  var rested = 0
-  for (step, last_hour) in [(5, 1), (15, 4), (30, 12), (60, 48), (240, 168)] {
-    while rested < min(rest, last_hour * 60) {
-      pile.rest(F64(step))
-      rested += step
-    }
-  }
-
-  expect rested == rest
-}
-
-fn expect_schedule_holds(entered: Job, room: Room) {
-  outcome = run_command("--schedule --csv -", input: json.encode(entered))
-  expect outcome.exit_code == 0
-  lines = outcome.stderr.lines().filter(line => line.starts_with("Stack ")).map(read_line)
-  expect lines.flat_map(line => line.rolls)
-    == entered.rolls.flat_map(roll => List.filled(roll.layers, Text(roll.name)))
-
-  rows = csv.decode<TimedRow>(outcome.stdout, ',')
-  var taken = Set<(Text, Int)>()
-  for index, line in lines {
-    expect 1 <= line.table <= room.tables and line.spread.0 >= room.first_minute()
-    occupy(edit taken, "spreader", line.spread)
-    occupy(edit taken, "cutter", line.cut)
-    occupy(edit taken, "table {line.table}", (line.spread.0, line.cut.1))
-    for (from, until) in [line.spread, line.cut] {
-      expect room.opens.minute <= from % 1440 < until % 1440 <= room.closes.minute
-      expect not (room.days_off?.any(day => day == from / 1440 + 1) else false)
-    }
-
-    var pile = laid_by_hand(entered, line.rolls)
-    rest = line.cut.0 - line.spread.1
-    rest_by_hand(edit pile, rest)
-
-    printed = rows.filter(row => row.stack == index + 1)
-    expect printed.size == 2 * line.rolls.size and printed.all(row => row.wait_minutes == rest)
-    for at, mm in shrinkages_by_hand(entered, pile, line.rolls.size) {
-      expect mm.abs() <= F64(entered.tolerance_mm)
-      expect (printed[at].shrinkage_mm - mm).abs() <= 0.1 + 1e-9
-    }
-  }
-}
-
-// The pieces are moved clear of the ends and given room to shrink, so that there's a schedule.
-fn any_job_with_room(seed: u32) -> (Job, Room) {
-  var entered = any_job(seed), rng = random.new(seed)
-  entered.table_length_m += 0.4
-  entered.tolerance_mm = Millimeters.units(rng.between(80, 120))
-  for edit piece in entered.pieces {
-    piece = Piece { ..piece, start_m: piece.start_m + 0.2, tolerance_mm: none }
-  }
-
-  room = Room {
-    tables: rng.between(1, 3),
-    cut_minutes: rng.between(1, 45),
-    opens: clock("08:00"),
-    closes: clock("10:30"),
-    start: ClockTime { minute: rng.between(480, 629) },
-  }
-
-  entered.room = room
-  (entered, room)
-}
-
-test "following the printed schedule spoils nothing and books nothing twice" (seed: u32)
-    with scenarios {
-  set_time_limit(120s)
-  (entered, room) = any_job_with_room(seed)
-  with_job_file("", () => expect_schedule_holds(entered, room))
-}
-
-test "nor does it with days off, on which nobody works" (seed: u32) with scenarios {
-  set_time_limit(120s)
-  var (entered, room) = any_job_with_room(seed)
-  var rng = random.new(seed)
-  room.days_off = any_days_off(edit rng)
-  entered.room = room
-
-  // This is long enough for a stack to be cut on the morning after a day off.
-  entered.max_wait_hours = 24
-  with_job_file("", () => expect_schedule_holds(entered, room))
-}
-
-// The rest of this file has the owner's cases of faults in the advice and its warnings.
-
 test "a long gap between readings is warned of, and the wait stays" with scenarios {
   swatch = measured_swatch(514.5, [(1.0, 507.0), (1440.0, 500.0), (2880.0, 500.0)])
   var entered = t_shirts([Roll { ..jersey(8), recovery_tests: [swatch] }])
@@ -786,10 +469,10 @@ test "a half-filled form is refused for what it lacks, and by its roll's name" w
 }
 
 // The advice's first three lines, and the rows that go with them.
-fn advice_and_rows(entered: Job) -> (List<Text>, List<TimedRow>) {
+fn advice_and_rows(entered: Job) -> (List<Text>, List<Row>) {
   outcome = run_command("--csv -", input: json.encode(entered))
   expect outcome.exit_code == 0 and outcome.stdout.lines()[1..].all(row => row.contains("yes"))
-  (outcome.stderr.lines()[..3].map(line => Text(line)), csv.decode<TimedRow>(outcome.stdout, ','))
+  (outcome.stderr.lines()[..3].map(line => Text(line)), csv.decode<Row>(outcome.stdout, ','))
 }
 
 test "of two splits with as many stacks, the one that's ready sooner wins" with scenarios {
