@@ -3,9 +3,10 @@
 import csv
 import json
 import server/scenarios { CommandResult, run_command }
-import ./job { Job }
+import ./job { Job, Roll }
 import ./samples {
-  hopeless_job, interlock, room_of, small_job, stable_roll, stretchy_roll, with_entry,
+  hopeless_job, interlock, jersey, room_of, small_job, stable_roll, stretchy_roll, t_shirts,
+  with_entry,
 }
 
 // The scene can run commands on a machine that has this text as job.json.
@@ -140,6 +141,37 @@ test "a half-filled form is refused for what it lacks, and by its roll's name" w
 
   reason = `"rolls[1].recovery_tests[0].readings[0].mm": is null`
   with_job_file(with_gray_test(form), () => {
+    expect run_command("job.json")
+      == CommandResult { exit_code: 2, stderr: "fabric-rest: roll \"gray interlock\": {reason}\n" }
+  })
+}
+
+test "every roll with a blank for its tests is named, before any other mistake" with scenarios {
+  rolls = [
+    jersey(10),
+    interlock("gray", 6),
+    stable_roll("red rib", 3),
+    stable_roll("white pique", 2),
+  ]
+  var source = with_entry(json.encode(t_shirts(rolls)), "tolerance_mm", "-1")
+  source = with_entry(source, "rolls.0.recovery_tests", `"to do"`)
+  source = with_entry(source, "rolls.2", `{"name": "red rib", "layers": 3}`)
+  source = with_entry(source, "rolls.3.recovery_tests", `[{"test 1: \"a\"": [null, {}]}]`)
+  names = `"navy jersey", "red rib", "white pique"`
+  with_job_file(source, () => {
+    expect run_command("job.json")
+      == CommandResult { exit_code: 2, stderr: "fabric-rest: no recovery test for rolls {names}\n" }
+  })
+}
+
+test "a null beside a real test is refused by its roll's name" with scenarios {
+  gray = interlock("gray", 6)
+  entered = t_shirts([
+    jersey(10),
+    Roll { ..gray, recovery_tests: gray.recovery_tests + gray.recovery_tests },
+  ])
+  reason = `"rolls[1].recovery_tests[1]": is null`
+  with_job_file(with_entry(json.encode(entered), "rolls.1.recovery_tests.1", "null"), () => {
     expect run_command("job.json")
       == CommandResult { exit_code: 2, stderr: "fabric-rest: roll \"gray interlock\": {reason}\n" }
   })

@@ -21,6 +21,12 @@ pub fn day_long_swatch(stretched_mm: F64, mm: [F64; 5]) -> RecoveryTest {
   measured_swatch(stretched_mm, List.filled_by(5, at => (minutes[at], mm[at])))
 }
 
+// The same, read nine times, from 6 seconds to two days.
+pub fn closely_read_swatch(stretched_mm: F64, mm: [F64; 9]) -> RecoveryTest {
+  minutes = [0.1, 1.0, 5.0, 15.0, 40.0, 120.0, 300.0, 720.0, 2880.0]
+  measured_swatch(stretched_mm, List.filled_by(9, at => (minutes[at], mm[at])))
+}
+
 // One fabric stretches by 6% and takes hours to recover. The other can be cut almost at once.
 pub const stretchy_swatch = day_long_swatch(530.0, [515.0, 512.0, 507.5, 503.5, 500.5])
 pub const stable_swatch = measured_swatch(505.0, [(1.0, 501.0), (30.0, 500.4), (1440.0, 500.0)])

@@ -1,12 +1,11 @@
 // What the command prints for known jobs, in a room that has days off.
 import json
 import server/scenarios { CommandResult, run_command }
-import ../job { Job, Millimeters }
+import ../job { Job, Millimeters, Piece }
 import ../main { expect_schedule, with_job, with_job_file }
 import ../samples {
   creeping_job, interlock, jersey, knit, room_of, small_job, stretchy_roll, t_shirts, with_entry,
 }
-import ../spread { Spread }
 
 test "a stack lies on its table over the weekend" with scenarios {
   set_time_limit(120s)
@@ -142,4 +141,14 @@ test "days off change nothing without --schedule, or if there are none" with sce
     expect before.exit_code == 0
       and run_command(command, input: with_entry(source, "room.days_off", days)) == before
   })
+}
+
+test "the table stays empty over a weekend that would spoil a piece near its end" with scenarios {
+  var entered = t_shirts([jersey(1)], room_of(start: "16:45", days_off: [2, 3]))
+  entered.max_wait_hours = 20
+  entered.pieces = [Piece { ..entered.pieces[0], start_m: 0.065 }]
+  expect_schedule(entered, [
+    "Schedule: 1 stack, all cut by day 4 10:01",
+    "Stack 1, table 1: 1 of navy jersey. Spread day 4 08:00 to 08:01, rest 1 h 30 min (needs 1 h 30 min), cut day 4 09:31 to 10:01.",
+  ])
 }

@@ -2,9 +2,11 @@
 import csv
 import json
 import server/scenarios { run_command }
-import ../job { Job }
+import ../job { Job, Roll }
 import ../main { Row, with_job, with_job_file }
-import ../samples { interlock, jersey, small_job, stable_roll, stretchy_roll, t_shirts }
+import ../samples {
+  closely_read_swatch, interlock, jersey, small_job, stable_roll, stretchy_roll, t_shirts,
+}
 
 test "a split order has each piece once, and within tolerance" with scenarios {
   (navy, gray) = (each(1, 4), each(1, 5))
@@ -81,5 +83,29 @@ test "a hard roll at the end of the order doesn't lower the other rolls' stacks"
     expect rows.chunks_by(row => row.stack).map(stack => stack.size) == [5, 5, 5, 2, 2, 1]
     expect rows[10..].map(row => row.shrinkage_mm)
       == [-0.6, 1.5, 2.1, 2.6, 2.7, 1.3, 4.0, 1.3, 4.0, 2.7]
+  })
+}
+
+test "of two splits with as many stacks and the same wait, the one that mixes rolls wins"
+    with scenarios {
+  swatch = closely_read_swatch(506.0, [
+    502.979, 502.801, 502.172, 501.329, 500.753, 500.368, 500.082, 500.002, 500.0,
+  ])
+  white = Roll { name: "white pique", weight_gsm: 220.0, layers: 4, recovery_tests: [swatch] }
+  var entered = t_shirts([white, Roll { ..white, name: "black pique", layers: 2 }])
+  (entered.max_stack_layers, entered.pieces) = (4, [entered.pieces[1]])
+  with_job(entered, () => {
+    outcome = run_command("--csv job.json")
+    expect outcome.exit_code == 0
+      and outcome.stderr.contains("Spread exactly these, in order: 2 stacks of 3 layers.")
+    expect outcome.stdout.lines() == [
+      "stack,layer,roll,piece,wait_minutes,shrinkage_mm,tolerance_mm,in_tolerance",
+      "1,1,white pique,back,5,1.4,5.0,yes",
+      "1,2,white pique,back,5,2.3,5.0,yes",
+      "1,3,white pique,back,5,2.6,5.0,yes",
+      "2,4,white pique,back,5,1.4,5.0,yes",
+      "2,5,black pique,back,5,2.3,5.0,yes",
+      "2,6,black pique,back,5,2.6,5.0,yes",
+    ]
   })
 }

@@ -58,3 +58,17 @@ test "a gap ends past 10 min and 30 times its start, and no other test fills it"
     `Warning: roll "lot 3" has no reading between 31 and 1440 min, so the wait may be too short.`,
   ])
 }
+
+test "a poor fit is warned of first, then a gap, and then a rest past the readings" with scenarios {
+  swatch = measured_swatch(512.0, [(1.0, 506.0), (40.0, 501.0), (40.0, 505.0), (240.0, 501.0)])
+  gray = Roll { ..interlock("gray", 2), recovery_tests: [swatch] }
+  var entered = t_shirts([gray], room_of(start: "16:45"))
+  entered.pieces = [entered.pieces[1]]
+  expect_schedule(entered, [
+    "Schedule: 1 stack, all cut by day 2 09:17",
+    "Stack 1, table 1: 2 of gray interlock. Spread day 1 16:45 to 16:47, rest 16 h (needs 10 min), cut day 2 08:47 to 09:17.",
+    `Warning: the model misses a measurement of roll "gray interlock" by 2.0 mm. Check its tests.`,
+    `Warning: roll "gray interlock" has no reading between 1 and 40 min, so the wait may be too short.`,
+    `Warning: the readings of roll "gray interlock" cover 1 to 240 min, so its state after 16 h is a guess.`,
+  ])
+}
