@@ -104,10 +104,10 @@ fn stack_list(split: Split) -> Text {
 
 // Single layers are the last split that's tried. So if none works, some roll fails by itself.
 fn reasons(model: Model) -> List<Text> {
-  var found = List<Text>(), start = 0
-  for roll in model.job.rolls {
+  var found = List<Text>()
+  for at, roll in model.job.rolls {
+    start = model.job.first_layer_of(at)
     layer = plan.last_cut(model, Stack { start, end: start + 1 }).layers[0]
-    start += roll.layers
     for index, piece in model.job.pieces {
       if plan.allows(model.job, piece, layer.shrinkage[index]) { continue }
       found.push(

@@ -52,6 +52,36 @@ pub data Job {
 
 Job is Json
 
+// In minutes.
+pub fn Job.longest_wait(self) -> Int {
+  claim result == 60 * @max_wait_hours
+
+  @max_wait_hours * 60
+}
+
+// The number of layers that's ordered of each roll.
+pub fn Job.roll_layers(self) -> List<Size> {
+  claim result.size == @rolls.size and every index, roll in @rolls { result[index] == roll.layers }
+
+  @rolls.map(roll => Size(roll.layers))
+}
+
+pub spec fn layers_of(rolls: [Roll]) -> Int { rolls.sum(roll => roll.layers) }
+
+// Where the roll at this index begins, among the layers of the order.
+pub fn Job.first_layer_of(self, roll: Size) -> Size {
+  claim result == layers_of(@rolls[..roll])
+
+  @rolls[..roll].sum(earlier => earlier.layers)
+}
+
+// The highest stack that could be made of this roll alone.
+pub fn Job.greatest_height(self, roll: Roll) -> LayerCount {
+  claim result == min(roll.layers, @max_stack_layers)
+
+  min(roll.layers, @max_stack_layers)
+}
+
 // As much of a job as it takes to name the rolls that have no test. The rest may hold anything.
 // The tests are left as text, since a Tree has a limit on its depth.
 data Listing { rolls: List<ListedRoll> }

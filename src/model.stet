@@ -1,5 +1,5 @@
 // Runs a job's stacks through the simulation, and records what cutting them would give.
-import ./job { Hours, Job, Millimeters, Piece, Refusal, Roll }
+import ./job { Job, Millimeters, Piece, Refusal, Roll, layers_of }
 import ./recovery
 import ./split { Split, Stack, layers_before }
 import ./spread { Cloth, Setup, Spread }
@@ -32,10 +32,10 @@ pub type Model {
       and layers_of(@job.rolls[..roll]) <= layer < layers_of(@job.rolls[..roll + 1])
   }
 
-  claim rises_to(@waits, @job.max_wait_hours * 60)
+  claim rises_to(@waits, @job.longest_wait())
   claim is_rising(@rests)
   claim @waits.size <= @rests.size and every index, minutes in @rests {
-    if index < @waits.size { minutes == @waits[index] } else { minutes > @job.max_wait_hours * 60 }
+    if index < @waits.size { minutes == @waits[index] } else { minutes > @job.longest_wait() }
   }
 
 // The cloth has the roll's weight, and is fitted to all of the roll's tests.
@@ -44,8 +44,6 @@ spec fn is_cloth_of(cloth: Cloth, roll: Roll) -> Bool {
     and roll.recovery_tests.any(swatch => not swatch.readings.is_empty())
     and identical(cloth.fabric, recovery.fit(roll.recovery_tests))
 }
-
-pub spec fn layers_of(rolls: [Roll]) -> Int { rolls.sum(roll => roll.layers) }
 
 // Each wait is longer than those before it, and the last is the longest that's allowed.
 pub spec fn rises_to(waits: [Int], longest: Int) -> Bool {
@@ -87,8 +85,8 @@ pub fn Model.new(take job: Job) -> Model {
     layer_rolls.grow_by(roll.layers, index)
   }
 
-  waits = waits_up_to(job.max_wait_hours)
-  longest_wait = job.max_wait_hours * 60
+  longest_wait = job.longest_wait()
+  waits = waits_up_to(longest_wait)
   rests = waits + rests_past(longest_wait, job.room?.longest_rest(longest_wait) else longest_wait)
   Model { job, cloths, layer_rolls, waits, rests }
 }
@@ -193,12 +191,14 @@ fn rounded_outward(meters: F64) -> Millimeters {
   Millimeters.units(if meters < 0.0 { -tenths } else { tenths })
 }
 
-fn waits_up_to(hours: Hours) -> List<Int> {
-  claim rises_to(result, hours * 60)
+fn waits_up_to(longest_wait: Int) -> List<Int> {
+  proved require longest_wait > 0
+
+  claim rises_to(result, longest_wait)
 
   var waits = List<Int>(), minutes = 0
-  while minutes < hours * 60 {
-    minutes = min(minutes + step_after(minutes), hours * 60)
+  while minutes < longest_wait {
+    minutes = min(minutes + step_after(minutes), longest_wait)
     waits.push(minutes)
   }
 

@@ -1,4 +1,4 @@
-import ./job { Meters, RecoveryTest }
+import ./job { Hours, Meters, RecoveryTest }
 import ./samples {
   day_long_swatch, measured_swatch, roll_with, room_of, small_job, stable_roll, stretchy_roll,
   stretchy_swatch,
@@ -6,7 +6,7 @@ import ./samples {
 import ./split as splits
 
 test "the waits rise from five minutes to exactly the longest" (hours: Hours) {
-  waits = waits_up_to(hours)
+  waits = waits_up_to(hours * 60)
   expect waits[0] == 5 and waits.last() == hours * 60
   for index in 1..waits.size { expect waits[index - 1] < waits[index] }
 }
@@ -126,7 +126,7 @@ test "the waits are as far apart as the notes say" {
     }
   }
 
-  expect waits_up_to(217) == expected + [217 * 60]
+  expect waits_up_to(217 * 60) == expected + [217 * 60]
 }
 
 // The swatch stretched by 6% at 20 N/m.

@@ -6,7 +6,7 @@ import ./split as splits { Split, Stack }
 
 // The roll's even stacks under this height limit, in their place in the order.
 pub fn stacks_of(model: Model, roll: Size, height: Size) -> List<Stack> {
-  start = model.job.rolls[..roll].sum(earlier => earlier.layers)
+  start = model.job.first_layer_of(roll)
   alone = splits.evenly([model.job.rolls[roll].layers], height)
   alone.stacks.map(stack => Stack { start: start + stack.start, end: start + stack.end })
 }
@@ -27,7 +27,7 @@ spec fn are_own_heights(model: Model, heights: [Size]) -> Bool {
 // This is the greatest limit that works for the roll, and so gives it the fewest stacks.
 pub spec fn is_own_height(model: Model, roll: Int, height: Size) -> Bool {
   if not (0 <= roll < model.job.rolls.size) { return false }
-  top = min(model.job.rolls[roll].layers, model.job.max_stack_layers)
+  top = model.job.greatest_height(model.job.rolls[roll])
   1 <= height <= top
     and works_at(model, roll, height)
     and every higher in height + 1..=top { not works_at(model, roll, higher) }
@@ -40,7 +40,7 @@ pub spec fn works_at(model: Model, roll: Int, height: Size) -> Bool {
   0 <= roll < model.job.rolls.size
     and known_stacks(model, roll, height) is some(stacks)
     and every stack in stacks {
-      is_safe_stack(model, model.rolls_in(stack), model.job.max_wait_hours * 60)
+      is_safe_stack(model, model.rolls_in(stack), model.job.longest_wait())
     }
 }
 
@@ -50,7 +50,7 @@ fn known_stacks(model: Model, roll: Size, height: Size) -> List<Stack>? {
 }
 
 fn known_apart(model: Model, heights: [Size]) -> Split? {
-  splits.apart(model.job.rolls.map(roll => Size(roll.layers)), heights)
+  splits.apart(model.job.roll_layers(), heights)
 }
 
 // The prover doesn't find this by itself inside a loop.
@@ -63,7 +63,7 @@ pub proof fn is_the_same(model: Model, roll: Int, height: Size, same_roll: Int, 
 // There's no such split if any roll has no height that works.
 pub proof fn needs_each_roll(model: Model, roll: Int) {
   require 0 <= roll < model.job.rolls.size
-  require every height in 1..=min(model.job.rolls[roll].layers, model.job.max_stack_layers) {
+  require every height in 1..=model.job.greatest_height(model.job.rolls[roll]) {
     not works_at(model, roll, height)
   }
 
@@ -86,7 +86,7 @@ pub proof fn is_the_only_one(model: Model, heights: List<Size>, whole: Split) {
 
 // It has each layer, in stacks that aren't too high, and so no fewer than the limit calls for.
 pub proof fn keeps_to_limit(model: Model) {
-  spec runs = model.job.rolls.map(roll => Size(roll.layers))
+  spec runs = model.job.roll_layers()
   spec limit = model.job.max_stack_layers
   claim every own: Split {
     if is_own_split(model, own) {

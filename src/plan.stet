@@ -1,5 +1,5 @@
 // Chooses the stacks and the wait.
-import ./job { Job, Millimeters, Piece }
+import ./job { Job, Millimeters, Piece, layers_of }
 import ./model { Cut, CutLayer, Model, is_rising }
 import ./own_heights { is_own_split }
 import ./search { Search }
@@ -65,7 +65,7 @@ pub spec fn holds_after(model: Model, rolls: [Size], minutes: Int) -> Bool {
 pub spec fn are_long_rests(model: Model, rolls: [Size], long_rests: [Int]) -> Bool {
   is_rising(long_rests)
     and (every minutes in long_rests {
-      minutes > model.job.max_wait_hours * 60 and holds_after(model, rolls, minutes)
+      minutes > model.job.longest_wait() and holds_after(model, rolls, minutes)
     })
     and every index in model.waits.size..model.rests.size {
       if stack_holds(model, rolls, index) { long_rests.has(model.rests[index]) }
@@ -88,7 +88,7 @@ spec fn stack_holds(model: Model, rolls: [Size], wait: Int) -> Bool {
 // Returns the best of the splits that work, with its shortest wait.
 pub fn recommend(model: Model) -> Plan {
   claim if succeeds {
-    result.split.fits(model.job.rolls.sum(roll => roll.layers), model.job.max_stack_layers)
+    result.split.fits(layers_of(model.job.rolls), model.job.max_stack_layers)
   }
 
   // The cuts are the model's for this split. There's one for each wait, with each layer once.
@@ -130,8 +130,7 @@ pub fn recommend(model: Model) -> Plan {
 
   // The split is one of those that are tried. If any of them has a safe wait, there's a
   // recommendation with fewer stacks, or with as many and no longer a wait.
-  spec usual =
-    splits.candidates(model.job.rolls.map(roll => Size(roll.layers)), model.job.max_stack_layers)
+  spec usual = splits.candidates(model.job.roll_layers(), model.job.max_stack_layers)
   claim if succeeds { usual.has(result.split) or is_own_split(model, result.split) }
   claim if succeeds {
     every other: Split {
@@ -147,8 +146,7 @@ pub fn recommend(model: Model) -> Plan {
 
   var search = Search(model)
   best = search.best(model)
-  roll_layers = model.job.rolls.map(roll => Size(roll.layers))
-  split = best?.split else splits.candidates(roll_layers, model.job.max_stack_layers)[0]
+  split = best?.split else splits.candidates(model.job.roll_layers(), model.job.max_stack_layers)[0]
   cuts = model.forecast(split)
   prove every wait, cut in cuts {
     is_within_tolerance(model.job, cut) == split_holds(model, split, wait)
@@ -213,7 +211,7 @@ fn long_rests_among(model: Model, stack: Stack, cuts: [Cut]) -> List<Int> {
     }
 
     invariant every minutes in found {
-      minutes > model.job.max_wait_hours * 60 and holds_after(model, model.rolls_in(stack), minutes)
+      minutes > model.job.longest_wait() and holds_after(model, model.rolls_in(stack), minutes)
     }
 
     if holds_size(model.job, cuts[index]) { found.push(model.rests[index]) }

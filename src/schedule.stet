@@ -1,6 +1,7 @@
 // Chooses the split that the room can finish soonest.
 import parallel
 import ./booking { Booking, Task }
+import ./job { layers_of }
 import ./model { Cut, Model }
 import ./needs { Needs }
 import ./own_heights { is_own_height, is_own_split, works_at }
@@ -24,13 +25,13 @@ pub fn Schedule.cuts(self, model: Model) -> List<Cut> {
 // Each ordered layer is in one stack. That stack is cut once, after a rest at which the simulation
 // has it within tolerance, and the room can do all of that.
 pub spec fn Schedule.is_sound(self, model: Model, room: Room) -> Bool {
-  @split.fits(model.job.rolls.sum(roll => roll.layers), model.job.max_stack_layers)
+  @split.fits(layers_of(model.job.rolls), model.job.max_stack_layers)
     and needs.are_tasks_of(model, @split, @tasks)
     and booking.is_workable(room, @bookings)
     and @bookings.size == @split.stacks.size
     and every index, booked in @bookings {
       booked.serves(@tasks[index], model.waits)
-        and booked.is_cut_in_time(room, model.job.max_wait_hours * 60)
+        and booked.is_cut_in_time(room, model.job.longest_wait())
         and is_safe_rest(
           model,
           model.rolls_in(@split.stacks[index]),
@@ -40,7 +41,7 @@ pub spec fn Schedule.is_sound(self, model: Model, room: Room) -> Bool {
 }
 
 spec fn is_safe_rest(model: Model, rolls: [Size], minutes: Int) -> Bool {
-  if minutes <= model.job.max_wait_hours * 60 {
+  if minutes <= model.job.longest_wait() {
     plan.is_safe_stack(model, rolls, minutes)
   } else {
     plan.holds_after(model, rolls, minutes)
@@ -62,8 +63,7 @@ pub fn choose(model: Model, room: Room) -> Outcome {
   claim if succeeds and result is :booked(chosen) { chosen.is_sound(model, room) }
 
   // No split that's tried without a schedule does better.
-  spec usual =
-    splits.candidates(model.job.rolls.map(roll => Size(roll.layers)), model.job.max_stack_layers)
+  spec usual = splits.candidates(model.job.roll_layers(), model.job.max_stack_layers)
   claim if succeeds {
     every split in usual {
       is_no_worse(result, model, room, Needs(model, usual).tasks(model, split))
@@ -83,8 +83,7 @@ pub fn choose(model: Model, room: Room) -> Outcome {
     is_no_worse(result, model, room, Needs(model, usual).tasks(model, recommended.split))
   }
 
-  roll_layers = model.job.rolls.map(roll => Size(roll.layers))
-  var tried = splits.candidates(roll_layers, model.job.max_stack_layers)
+  var tried = splits.candidates(model.job.roll_layers(), model.job.max_stack_layers)
 
   // These splits keep the rolls apart at every height, so the others have no new kind of stack.
   known = Needs(model, tried)
@@ -115,7 +114,7 @@ pub fn choose(model: Model, room: Room) -> Outcome {
 
 fn outcome_for(model: Model, room: Room, known: Needs, split: Split) -> Outcome {
   proved require known.are_for(model)
-  proved require split.fits(model.job.rolls.sum(roll => roll.layers), model.job.max_stack_layers)
+  proved require split.fits(layers_of(model.job.rolls), model.job.max_stack_layers)
 
   claim if result is :booked(chosen) { chosen.is_sound(model, room) }
   claim is_no_worse(result, model, room, known.tasks(model, split))
@@ -167,10 +166,9 @@ fn Schedule.is_better_than(self, other: Schedule) -> Bool {
 // the longest wait.
 spec fn are_needs_of(roll_needs: [Int?], model: Model, roll: Int) -> Bool {
   0 <= roll < model.job.rolls.size
-    and roll_needs.size == min(model.job.rolls[roll].layers, model.job.max_stack_layers)
+    and roll_needs.size == model.job.greatest_height(model.job.rolls[roll])
     and every height in 1..=roll_needs.size {
-      is_met_by(roll_needs[height - 1], model.job.max_wait_hours * 60)
-        == works_at(model, roll, height)
+      is_met_by(roll_needs[height - 1], model.job.longest_wait()) == works_at(model, roll, height)
     }
 }
 
@@ -181,7 +179,7 @@ fn splits_by_wait(model: Model, known: Needs) -> List<Split> {
   proved require known.are_for(model)
 
   claim every split in result {
-    split.fits(model.job.rolls.sum(roll => roll.layers), model.job.max_stack_layers)
+    split.fits(layers_of(model.job.rolls), model.job.max_stack_layers)
   }
 
   claim every own: Split {
@@ -193,7 +191,7 @@ fn splits_by_wait(model: Model, known: Needs) -> List<Split> {
     invariant by_roll.size == done
     invariant every index, roll_needs in by_roll { are_needs_of(roll_needs, model, index) }
 
-    top = min(roll.layers, model.job.max_stack_layers)
+    top = model.job.greatest_height(roll)
     by_roll.push(List.filled_by(top, below => longest_need(model, known, done, below + 1)))
   }
 
@@ -212,7 +210,7 @@ fn splits_by_wait(model: Model, known: Needs) -> List<Split> {
 // The wait that all of the roll's even stacks need, under this height limit.
 fn longest_need(model: Model, known: Needs, roll: Size, height: Size) -> Int? {
   claim if known.are_for(model) {
-    is_met_by(result, model.job.max_wait_hours * 60) == works_at(model, roll, height)
+    is_met_by(result, model.job.longest_wait()) == works_at(model, roll, height)
   }
 
   var longest = 0
@@ -228,9 +226,9 @@ fn ready_by(model: Model, by_roll: [List<Int?>], wait: Int) -> Split? {
   proved require by_roll.size == model.job.rolls.size
   proved require every roll, roll_needs in by_roll { are_needs_of(roll_needs, model, roll) }
 
-  spec is_longest = wait == model.job.max_wait_hours * 60
+  spec is_longest = wait == model.job.longest_wait()
   claim if result is some(split) {
-    split.fits(model.job.rolls.sum(roll => roll.layers), model.job.max_stack_layers)
+    split.fits(layers_of(model.job.rolls), model.job.max_stack_layers)
   }
 
   claim every own: Split {
@@ -253,7 +251,7 @@ fn ready_by(model: Model, by_roll: [List<Int?>], wait: Int) -> Split? {
     heights.push(below + 1)
   }
 
-  whole = splits.apart(model.job.rolls.map(roll => Size(roll.layers)), heights)
+  whole = splits.apart(model.job.roll_layers(), heights)
   proof if is_longest { own_heights.is_the_only_one(model, heights, whole) }
   whole
 }

@@ -1,5 +1,6 @@
 // Finds the best split for one wait to cover, and simulates few stacks on the way.
-import ./model { Model, layers_of }
+import ./job { layers_of }
+import ./model { Model }
 import ./own_heights { is_own_height, is_own_split, works_at }
 import ./plan { is_need, is_safe, is_safe_stack }
 import ./split as splits { Split, Stack }
@@ -52,7 +53,7 @@ pub fn Search.best(edit self, model: Model) -> Choice? {
   proved require @is_for(model)
 
   spec job = model.job
-  spec usual = splits.candidates(job.rolls.map(roll => Size(roll.layers)), job.max_stack_layers)
+  spec usual = splits.candidates(job.roll_layers(), job.max_stack_layers)
   claim @is_for(model)
   claim if succeeds and result is some(best) {
     (usual.has(best.split) or is_own_split(model, best.split))
@@ -70,7 +71,7 @@ pub fn Search.best(edit self, model: Model) -> Choice? {
     }
   }
 
-  roll_layers = model.job.rolls.map(roll => Size(roll.layers))
+  roll_layers = model.job.roll_layers()
   var tried = splits.candidates(roll_layers, model.job.max_stack_layers)
 
   // The rolls apart take at least this many stacks. If fewer work, no roll needs simulating alone.
@@ -115,7 +116,7 @@ fn Search.rolls_apart(edit self, model: Model) -> Split? {
     }
   }
 
-  whole = splits.apart(model.job.rolls.map(roll => Size(roll.layers)), heights)
+  whole = splits.apart(model.job.roll_layers(), heights)
   proof own_heights.is_the_only_one(model, heights, whole)
   whole
 }
@@ -129,7 +130,7 @@ fn Search.own_height(edit self, model: Model, roll: Size) -> Size? {
     every own: Split { not is_own_split(model, own) }
   }
 
-  top = min(model.job.rolls[roll].layers, model.job.max_stack_layers)
+  top = model.job.greatest_height(model.job.rolls[roll])
   for height in reverse 1..top + 1 {
     invariant @is_for(model)
     invariant every higher in height..=top { not works_at(model, roll, higher) }
@@ -150,7 +151,7 @@ fn Search.works(edit self, model: Model, roll: Size, height: Size) -> Bool {
   stacks = own_heights.stacks_of(model, roll, height)
   for done, stack in stacks {
     invariant @is_for(model) and every earlier in 0..done {
-      is_safe_stack(model, model.rolls_in(stacks[earlier]), model.job.max_wait_hours * 60)
+      is_safe_stack(model, model.rolls_in(stacks[earlier]), model.job.longest_wait())
     }
 
     if @stack_need(model, stack) is none { return false }
