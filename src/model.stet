@@ -16,11 +16,11 @@ pub type Model {
   // For each layer of the order, the index of its roll.
   pub readonly layer_rolls: List<Size>,
 
-  // The waits that are tried, in minutes from when a stack's top layer is let go.
-  pub readonly waits: List<Int>,
-
-  // The waits, and then the longer rests that the room's days off may allow.
+  // The rests that are tried, in minutes from when a stack's top layer is let go. The first
+  // `wait_count` go up to the job's longest wait, and are called the waits. The others are the long
+  // rests that the room's days off may allow.
   pub readonly rests: List<Int>,
+  pub readonly wait_count: Size,
 }
   claim @cloths.size == @job.rolls.size
   claim every index, roll in @job.rolls { is_cloth_of(@cloths[index], roll) }
@@ -32,11 +32,9 @@ pub type Model {
       and layers_of(@job.rolls[..roll]) <= layer < layers_of(@job.rolls[..roll + 1])
   }
 
-  claim rises_to(@waits, @job.longest_wait())
+  claim @wait_count <= @rests.size and rises_to(@rests[..@wait_count], @job.longest_wait())
   claim is_rising(@rests)
-  claim @waits.size <= @rests.size and every index, minutes in @rests {
-    if index < @waits.size { minutes == @waits[index] } else { minutes > @job.longest_wait() }
-  }
+  claim every index in @wait_count..@rests.size { @rests[index] > @job.longest_wait() }
 
 // The cloth has the roll's weight, and is fitted to all of the roll's tests.
 spec fn is_cloth_of(cloth: Cloth, roll: Roll) -> Bool {
@@ -88,52 +86,51 @@ pub fn Model.new(take job: Job) -> Model {
   longest_wait = job.longest_wait()
   waits = waits_up_to(longest_wait)
   rests = waits + rests_past(longest_wait, job.room?.longest_rest(longest_wait) else longest_wait)
-  Model { job, cloths, layer_rolls, waits, rests }
+  Model { job, cloths, layer_rolls, rests, wait_count: waits.size }
 }
+
+pub fn Model.waits(self) -> [Int] { @rests[..@wait_count] }
 
 // Returns a cut of the whole order for each wait. Every stack has a table to itself.
 pub fn Model.forecast(self, split: Split) -> List<Cut> {
   claim if succeeds {
-    result.size == @waits.size and every index, cut in result {
-      cut.minutes == @waits[index] and cut.has_layers(0, split.layer_count)
+    result.size == @wait_count and every index, cut in result {
+      cut.minutes == @waits()[index] and cut.has_layers(0, split.layer_count)
     }
   }
 
   claim if succeeds {
-    every wait, cut in result {
-      every stack in split.stacks { @has_stack(cut, wait, stack) }
+    every rest_index, cut in result {
+      every stack in split.stacks { @has_stack(cut, rest_index, stack) }
     }
   }
 
-  var cuts = @waits.map(minutes => Cut { minutes, layers: [] })
+  var cuts = @waits().map(minutes => Cut { minutes, layers: [] })
   for done, stack in split.stacks {
     invariant every index, cut in cuts {
-      cut.minutes == @waits[index] and cut.has_layers(0, layers_before(split.stacks, done))
+      cut.minutes == @waits()[index] and cut.has_layers(0, layers_before(split.stacks, done))
     }
 
-    invariant every wait, cut in cuts {
-      every earlier in 0..done { @has_stack(cut, wait, split.stacks[earlier]) }
+    invariant every rest_index, cut in cuts {
+      every earlier in 0..done { @has_stack(cut, rest_index, split.stacks[earlier]) }
     }
 
-    additions = @forecast_stack(stack)
+    additions = @forecast_stack(stack, @wait_count)
     for at, addition in additions { cuts[at].layers.extend(addition.layers) }
   }
 
   cuts
 }
 
-// Returns a cut of this stack for each wait.
-pub fn Model.forecast_stack(self, stack: Stack) -> List<Cut> { @forecast_rests(stack, @waits.size) }
-
-// Returns a cut of this stack for each of the first `count` rests.
-pub fn Model.forecast_rests(self, stack: Stack, count: Size) -> List<Cut> {
+// Returns a cut of this stack for each of the first `rest_count` rests.
+pub fn Model.forecast_stack(self, stack: Stack, rest_count: Size) -> List<Cut> {
   claim if succeeds {
-    result.size == count and every cut in result { cut.has_layers(stack.start, stack.end) }
+    result.size == rest_count and every cut in result { cut.has_layers(stack.start, stack.end) }
   }
 
   claim if succeeds {
-    every wait, cut in result {
-      every level, layer in cut.layers { @has_figures(layer, @rolls_in(stack), wait, level) }
+    every rest_index, cut in result {
+      every level, layer in cut.layers { @has_figures(layer, @rolls_in(stack), rest_index, level) }
     }
   }
 
@@ -153,12 +150,12 @@ pub fn Model.forecast_rests(self, stack: Stack, count: Size) -> List<Cut> {
   }
 
   var cuts = List<Cut>(), rested = 0
-  for done, minutes in @rests[..count] {
+  for done, minutes in @rests[..rest_count] {
     invariant identical(@waited(rolls, done), some(pile))
     invariant cuts.size == done and rested == if done > 0 { @rests[done - 1] } else { 0 }
     invariant every cut in cuts { cut.has_layers(stack.start, stack.end) }
-    invariant every wait, cut in cuts {
-      every level, layer in cut.layers { @has_figures(layer, rolls, wait, level) }
+    invariant every rest_index, cut in cuts {
+      every level, layer in cut.layers { @has_figures(layer, rolls, rest_index, level) }
     }
 
     pile.rest(F64(minutes - rested))
@@ -229,13 +226,13 @@ table step_after(minutes: Int) -> Int {
 }
 
 // The rest of this file says, for the claims, what a forecast's figures have to be. A stack is
-// described by `rolls`, which has the roll of each layer from the bottom up, and `wait` is an index
-// into the model's rests. A result is none if the simulation gives no answer.
+// described by `rolls`, which has the roll of each layer from the bottom up, and `rest_index` is a
+// place in the model's rests. A result is none if the simulation gives no answer.
 
 // Each layer of the stack has the figures of its own level, in a stack of those layers' own rolls.
-pub spec fn Model.has_stack(self, cut: Cut, wait: Int, stack: Stack) -> Bool {
+pub spec fn Model.has_stack(self, cut: Cut, rest_index: Int, stack: Stack) -> Bool {
   stack.end <= cut.layers.size and every layer in stack.start..stack.end {
-    @has_figures(cut.layers[layer], @rolls_in(stack), wait, layer - stack.start)
+    @has_figures(cut.layers[layer], @rolls_in(stack), rest_index, layer - stack.start)
   }
 }
 
@@ -247,26 +244,32 @@ pub spec fn Model.rolls_in(self, stack: Stack) -> [Size] {
   }
 }
 
-pub spec fn Model.has_figures(self, layer: CutLayer, rolls: [Size], wait: Int, level: Int) -> Bool {
-  layer.draw_in == @draw_in_of(rolls, wait, level)
+pub spec fn Model.has_figures(
+  self,
+  layer: CutLayer,
+  rolls: [Size],
+  rest_index: Int,
+  level: Int,
+) -> Bool {
+  layer.draw_in == @draw_in_of(rolls, rest_index, level)
     and layer.shrinkage.size == @job.pieces.size
     and every index, piece in @job.pieces {
-      layer.shrinkage[index] == @shrinkage_of(rolls, wait, level, piece)
+      layer.shrinkage[index] == @shrinkage_of(rolls, rest_index, level, piece)
     }
 }
 
 pub spec fn Model.shrinkage_of(
   self,
   rolls: [Size],
-  wait: Int,
+  rest_index: Int,
   level: Int,
   piece: Piece,
 ) -> Millimeters? {
-  measured_shrinkage(try @waited(rolls, wait + 1), try Size.of(level), piece)
+  measured_shrinkage(try @waited(rolls, rest_index + 1), try Size.of(level), piece)
 }
 
-spec fn Model.draw_in_of(self, rolls: [Size], wait: Int, level: Int) -> Millimeters? {
-  measured_draw_in(try @waited(rolls, wait + 1), try Size.of(level))
+spec fn Model.draw_in_of(self, rolls: [Size], rest_index: Int, level: Int) -> Millimeters? {
+  measured_draw_in(try @waited(rolls, rest_index + 1), try Size.of(level))
 }
 
 // These two are optional so that a proof needn't show that they return.

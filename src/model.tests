@@ -26,7 +26,7 @@ test "on a table with almost no friction, a piece shrinks as its roll's swatch d
 test "every cut has each layer once, from its own roll, with each piece" {
   model = Model(small_job([stretchy_roll("navy", 2), stable_roll("gray", 3)]))
   cuts = model.forecast(splits.evenly([2, 3], 2))
-  expect cuts.map(cut => cut.minutes) == model.waits
+  expect cuts.map(cut => cut.minutes) == model.waits()
   for cut in cuts {
     expect cut.layers.map(each => (each.layer, each.shrinkage.size))
       == [(0, 2), (1, 2), (2, 2), (3, 2), (4, 2)]
@@ -152,11 +152,14 @@ test "rests past the longest wait go by whole steps, wherever that wait falls" {
 
 test "a rest past the longest wait has the figures that it would have as a wait" {
   job = Job { ..small_job([stretchy_roll("navy", 2)]), room: room_of() }
+  usual = Model(job)
   weekend = Model(Job { ..job, room: room_of(days_off: [2, 3]) })
   patient = Model(Job { ..job, max_wait_hours: 60 })
 
   stack = Stack { start: 0, end: 2 }
-  expect weekend.forecast_rests(stack, weekend.rests.size) == patient.forecast_stack(stack)
-  expect weekend.forecast_stack(stack) == Model(job).forecast_stack(stack)
-  expect patient.rests == patient.waits
+  expect weekend.forecast_stack(stack, weekend.rests.size)
+    == patient.forecast_stack(stack, patient.wait_count)
+  expect weekend.forecast_stack(stack, weekend.wait_count)
+    == usual.forecast_stack(stack, usual.wait_count)
+  expect patient.rests == patient.waits()
 }

@@ -35,21 +35,21 @@ spec fn is_within_tolerance(job: Job, cut: Cut) -> Bool {
 // If these stacks are cut after this many minutes, or after any longer wait that's tried, no piece
 // is spoiled. This looks only at the simulation, and not at any cut that the program has kept.
 pub spec fn is_safe(model: Model, split: Split, minutes: Int) -> Bool {
-  model.waits.has(minutes) and every wait, tried in model.waits {
-    if tried >= minutes { split_holds(model, split, wait) }
+  model.waits().has(minutes) and every rest_index, tried in model.waits() {
+    if tried >= minutes { split_holds(model, split, rest_index) }
   }
 }
 
 // The same for one stack, whose layers are of these rolls.
 pub spec fn is_safe_stack(model: Model, rolls: [Size], minutes: Int) -> Bool {
-  model.waits.has(minutes) and every wait, tried in model.waits {
-    if tried >= minutes { stack_holds(model, rolls, wait) }
+  model.waits().has(minutes) and every rest_index, tried in model.waits() {
+    if tried >= minutes { stack_holds(model, rolls, rest_index) }
   }
 }
 
 // The stack is safe after each wait from its need on, and after no other.
 pub spec fn is_need(model: Model, rolls: [Size], need: Int?) -> Bool {
-  (if need is some(shortest) { model.waits.has(shortest) }) and every minutes in model.waits {
+  (if need is some(shortest) { model.waits().has(shortest) }) and every minutes in model.waits() {
     is_safe_stack(model, rolls, minutes) == (need is some(least) and least <= minutes)
   }
 }
@@ -67,19 +67,19 @@ pub spec fn are_long_rests(model: Model, rolls: [Size], long_rests: [Int]) -> Bo
     and (every minutes in long_rests {
       minutes > model.job.longest_wait() and holds_after(model, rolls, minutes)
     })
-    and every index in model.waits.size..model.rests.size {
+    and every index in model.wait_count..model.rests.size {
       if stack_holds(model, rolls, index) { long_rests.has(model.rests[index]) }
     }
 }
 
-spec fn split_holds(model: Model, split: Split, wait: Int) -> Bool {
-  every stack in split.stacks { stack_holds(model, model.rolls_in(stack), wait) }
+spec fn split_holds(model: Model, split: Split, rest_index: Int) -> Bool {
+  every stack in split.stacks { stack_holds(model, model.rolls_in(stack), rest_index) }
 }
 
-spec fn stack_holds(model: Model, rolls: [Size], wait: Int) -> Bool {
+spec fn stack_holds(model: Model, rolls: [Size], rest_index: Int) -> Bool {
   every level in 0..rolls.size {
     every piece in model.job.pieces {
-      model.shrinkage_of(rolls, wait, level, piece) is some(shrinkage)
+      model.shrinkage_of(rolls, rest_index, level, piece) is some(shrinkage)
         and shrinkage.abs() <= (piece.tolerance_mm else model.job.tolerance_mm)
     }
   }
@@ -94,8 +94,8 @@ pub fn recommend(model: Model) -> Plan {
   // The cuts are the model's for this split. There's one for each wait, with each layer once.
   claim if succeeds { result.cuts == model.forecast(result.split) }
   claim if succeeds {
-    result.cuts.size == model.waits.size and every index, cut in result.cuts {
-      cut.minutes == model.waits[index] and cut.has_layers(0, result.split.layer_count)
+    result.cuts.size == model.wait_count and every index, cut in result.cuts {
+      cut.minutes == model.waits()[index] and cut.has_layers(0, result.split.layer_count)
     }
   }
 
@@ -123,7 +123,7 @@ pub fn recommend(model: Model) -> Plan {
   }
 
   claim if succeeds and result.ready is not none {
-    every minutes in model.waits {
+    every minutes in model.waits() {
       if minutes < result.shown_cut().minutes { not is_safe(model, result.split, minutes) }
     }
   }
@@ -134,7 +134,7 @@ pub fn recommend(model: Model) -> Plan {
   claim if succeeds { usual.has(result.split) or is_own_split(model, result.split) }
   claim if succeeds {
     every other: Split {
-      every minutes in model.waits {
+      every minutes in model.waits() {
         if (usual.has(other) or is_own_split(model, other)) and is_safe(model, other, minutes) {
           result.ready is not none
             and (result.split.stacks.size, result.shown_cut().minutes)
@@ -148,10 +148,10 @@ pub fn recommend(model: Model) -> Plan {
   best = search.best(model)
   split = best?.split else splits.candidates(model.job.roll_layers(), model.job.max_stack_layers)[0]
   cuts = model.forecast(split)
-  prove every wait, cut in cuts {
-    is_within_tolerance(model.job, cut) == split_holds(model, split, wait)
+  prove every rest_index, cut in cuts {
+    is_within_tolerance(model.job, cut) == split_holds(model, split, rest_index)
   } by {
-    cut_matches_split(model, split, cut, wait)
+    cut_matches_split(model, split, cut, rest_index)
   }
 
   ready = first_lasting(model.job, cuts)
@@ -161,7 +161,7 @@ pub fn recommend(model: Model) -> Plan {
 }
 
 pub fn last_cut(model: Model, stack: Stack) -> Cut {
-  model.forecast_stack(stack).last() else panic("there's at least one wait")
+  model.forecast_stack(stack, model.wait_count).last() else panic("there's at least one wait")
 }
 
 pub fn need_of(model: Model, stack: Stack) -> Int? {
@@ -169,12 +169,12 @@ pub fn need_of(model: Model, stack: Stack) -> Int? {
 
   claim if succeeds { is_need(model, model.rolls_in(stack), result) }
 
-  cuts = model.forecast_stack(stack)
-  prove every wait, cut in cuts {
-    is_within_tolerance(model.job, cut) == stack_holds(model, model.rolls_in(stack), wait)
+  cuts = model.forecast_stack(stack, model.wait_count)
+  prove every rest_index, cut in cuts {
+    is_within_tolerance(model.job, cut) == stack_holds(model, model.rolls_in(stack), rest_index)
   }
 
-  first_lasting(model.job, cuts).map(ready => model.waits[ready])
+  first_lasting(model.job, cuts).map(ready => model.waits()[ready])
 }
 
 pub fn readiness_of(model: Model, stack: Stack) -> Readiness {
@@ -185,13 +185,13 @@ pub fn readiness_of(model: Model, stack: Stack) -> Readiness {
     are_long_rests(model, model.rolls_in(stack), result.long_rests)
   }
 
-  cuts = model.forecast_rests(stack, model.rests.size)
-  prove every wait, cut in cuts {
-    is_within_tolerance(model.job, cut) == stack_holds(model, model.rolls_in(stack), wait)
+  cuts = model.forecast_stack(stack, model.rests.size)
+  prove every rest_index, cut in cuts {
+    is_within_tolerance(model.job, cut) == stack_holds(model, model.rolls_in(stack), rest_index)
   }
 
   long_rests = long_rests_among(model, stack, cuts)
-  need = first_lasting(model.job, cuts[..model.waits.size]).map(ready => model.waits[ready])
+  need = first_lasting(model.job, cuts[..model.wait_count]).map(ready => model.waits()[ready])
   Readiness { need, long_rests }
 }
 
@@ -204,9 +204,9 @@ fn long_rests_among(model: Model, stack: Stack, cuts: [Cut]) -> List<Int> {
   claim are_long_rests(model, model.rolls_in(stack), result)
 
   var found = List<Int>()
-  for index in model.waits.size..model.rests.size {
+  for index in model.wait_count..model.rests.size {
     invariant is_rising(found) and every minutes in found { model.rests[..index].has(minutes) }
-    invariant every earlier in model.waits.size..index {
+    invariant every earlier in model.wait_count..index {
       if stack_holds(model, model.rolls_in(stack), earlier) { found.has(model.rests[earlier]) }
     }
 
@@ -260,12 +260,12 @@ pub fn allows(job: Job, piece: Piece, shrinkage: Millimeters) -> Bool {
 }
 
 // A cut that has the split's figures is within tolerance just when the simulation's stacks are.
-proof fn cut_matches_split(model: Model, split: Split, cut: Cut, wait: Int) {
+proof fn cut_matches_split(model: Model, split: Split, cut: Cut, rest_index: Int) {
   require split.layer_count == model.layer_rolls.size, cut.layers.size == split.layer_count
-  require every stack in split.stacks { model.has_stack(cut, wait, stack) }
+  require every stack in split.stacks { model.has_stack(cut, rest_index, stack) }
 
-  claim if is_within_tolerance(model.job, cut) { split_holds(model, split, wait) }
-  claim if split_holds(model, split, wait) { is_within_tolerance(model.job, cut) }
+  claim if is_within_tolerance(model.job, cut) { split_holds(model, split, rest_index) }
+  claim if split_holds(model, split, rest_index) { is_within_tolerance(model.job, cut) }
 
   prove every layer in 0..split.layer_count {
     any stack in split.stacks { stack.start <= layer < stack.end }

@@ -17,8 +17,8 @@ pub type Outcome = booked(Schedule) | none_fits | none_safe
 // What cutting each stack after its own rest gives.
 pub fn Schedule.cuts(self, model: Model) -> List<Cut> {
   parallel.filled_by(@bookings.size, index => {
-    rest = model.rests.find(@bookings[index].rest()) else panic("it's a rest that's tried")
-    model.forecast_rests(@split.stacks[index], rest + 1)[rest]
+    rest_index = model.rests.find(@bookings[index].rest()) else panic("it's a rest that's tried")
+    model.forecast_stack(@split.stacks[index], rest_index + 1)[rest_index]
   })
 }
 
@@ -30,7 +30,7 @@ pub spec fn Schedule.is_sound(self, model: Model, room: Room) -> Bool {
     and booking.is_workable(room, @bookings)
     and @bookings.size == @split.stacks.size
     and every index, booked in @bookings {
-      booked.serves(@tasks[index], model.waits)
+      booked.serves(@tasks[index], model.waits())
         and booked.is_cut_in_time(room, model.job.longest_wait())
         and is_safe_rest(
           model,
@@ -53,7 +53,7 @@ spec fn is_safe_rest(model: Model, rolls: [Size], minutes: Int) -> Bool {
 spec fn is_no_worse(outcome: Outcome, model: Model, room: Room, tasks: List<Task>?) -> Bool {
   if tasks is some(safe) {
     outcome is not :none_safe
-      and if booking.book(room, model.waits, safe) is some(bookings) {
+      and if booking.book(room, model.waits(), safe) is some(bookings) {
         outcome is :booked(chosen) and booking.finish(chosen.bookings) <= booking.finish(bookings)
       }
   }
@@ -120,7 +120,7 @@ fn outcome_for(model: Model, room: Room, known: Needs, split: Split) -> Outcome 
   claim is_no_worse(result, model, room, known.tasks(model, split))
 
   tasks = known.tasks(model, split) else return :none_safe
-  bookings = booking.book(room, model.waits, tasks) else return :none_fits
+  bookings = booking.book(room, model.waits(), tasks) else return :none_fits
   prove every index, booked in bookings {
     is_safe_rest(model, model.rolls_in(split.stacks[index]), booked.cut_start - booked.spread_end)
   } by {
@@ -132,7 +132,7 @@ fn outcome_for(model: Model, room: Room, known: Needs, split: Split) -> Outcome 
 
 proof fn served_safely(model: Model, rolls: [Size], task: Task, booked: Booking) {
   require plan.is_need(model, rolls, task.need), plan.are_long_rests(model, rolls, task.long_rests)
-  require booked.serves(task, model.waits)
+  require booked.serves(task, model.waits())
 
   claim is_safe_rest(model, rolls, booked.cut_start - booked.spread_end)
 }
@@ -196,9 +196,9 @@ fn splits_by_wait(model: Model, known: Needs) -> List<Split> {
   }
 
   var found = List<Split>()
-  for done, wait in model.waits {
+  for done, wait in model.waits() {
     invariant every own: Split {
-      if done == model.waits.size and is_own_split(model, own) { found.has(own) }
+      if done == model.wait_count and is_own_split(model, own) { found.has(own) }
     }
 
     if ready_by(model, by_roll, wait) is some(split) { found.push_unique(split) }

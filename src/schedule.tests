@@ -45,7 +45,7 @@ fn even_heights(layers: Int, limit: Int) -> List<Int> {
 
 fn plain_need(model: Model, stack: Stack) -> Int? {
   var need: Int? = none
-  for cut in model.forecast_stack(stack) {
+  for cut in model.forecast_stack(stack, model.wait_count) {
     limit = model.job.tolerance_mm
     is_good = cut.layers.all(layer => layer.shrinkage.all(mm => mm.abs() <= limit))
     need = if is_good { need else cut.minutes } else { none }
@@ -57,7 +57,8 @@ fn plain_need(model: Model, stack: Stack) -> Int? {
 // Simulates the stack for a supervisor who'd wait a day longer for each day off.
 fn plain_long_rests(job: Job, room: Room, stack: Stack) -> List<Int> {
   hours = job.max_wait_hours + 24 * (room.days_off?.size else 0)
-  Model(Job { ..job, max_wait_hours: hours }).forecast_stack(stack).filter_map(cut => {
+  patient = Model(Job { ..job, max_wait_hours: hours })
+  patient.forecast_stack(stack, patient.wait_count).filter_map(cut => {
     step = if cut.minutes <= 2 * 1440 { 60 } else if cut.minutes <= 7 * 1440 { 240 } else { 1440 }
     is_good = cut.layers.all(layer => layer.shrinkage.all(mm => mm.abs() <= job.tolerance_mm))
     is_long = cut.minutes > job.max_wait_hours * 60 and cut.minutes % step == 0
@@ -84,7 +85,7 @@ fn plain_splits(model: Model, all: Map<(Int, Int), Int?>) -> List<List<Int>> {
     found.push(model.job.rolls.flat_map(roll => even_heights(roll.layers, limit)))
   }
 
-  for wait in model.waits {
+  for wait in model.waits() {
     var heights = List<Int>(), first = 0
     for roll in model.job.rolls {
       ready = limits.map(limit => even_heights(roll.layers, limit)).filter(alone => {
@@ -121,7 +122,7 @@ fn plain_outcome(model: Model, room: Room) -> Outcome {
       Task { spread_minutes: (heights[at] * halves + 1) / 2, need: rests[at], long_rests }
     })
 
-    bookings = booked_by_hand(room, model.waits, tasks) else continue
+    bookings = booked_by_hand(room, model.waits(), tasks) else continue
     booked.push(Schedule { split, tasks, bookings })
   }
 

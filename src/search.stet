@@ -27,7 +27,7 @@ pub data Choice { split: Split, need: Int }
 // If the other split has a safe wait then there's a choice, with fewer stacks or with as many and
 // no longer a wait.
 pub spec fn is_as_good(model: Model, choice: Choice?, other: Split) -> Bool {
-  every minutes in model.waits {
+  every minutes in model.waits() {
     if is_safe(model, other, minutes) {
       choice is some(best) and (best.split.stacks.size, best.need) <= (other.stacks.size, minutes)
     }
@@ -36,9 +36,10 @@ pub spec fn is_as_good(model: Model, choice: Choice?, other: Split) -> Bool {
 
 // The need is the split's shortest safe wait, or none if it has none.
 spec fn is_split_need(model: Model, split: Split, need: Int?) -> Bool {
-  (if need is some(shortest) { is_safe(model, split, shortest) }) and every minutes in model.waits {
-    if is_safe(model, split, minutes) { need is some(least) and least <= minutes }
-  }
+  (if need is some(shortest) { is_safe(model, split, shortest) })
+    and every minutes in model.waits() {
+      if is_safe(model, split, minutes) { need is some(least) and least <= minutes }
+    }
 }
 
 pub fn Search.new(model: Model) -> Search {
@@ -198,10 +199,10 @@ fn Search.split_need(edit self, model: Model, split: Split) -> Int? {
   claim @is_for(model)
   claim if succeeds { is_split_need(model, split, result) }
 
-  var longest = model.waits[0]
+  var longest = model.waits()[0]
   stacks = split.stacks.sorted_by(stack => -@hardest_in(model, stack))
   for done, stack in stacks {
-    invariant model.waits.has(longest) and every minutes in model.waits {
+    invariant model.waits().has(longest) and every minutes in model.waits() {
       (longest <= minutes) == every earlier in stacks[..done] {
         is_safe_stack(model, model.rolls_in(earlier), minutes)
       }

@@ -87,7 +87,7 @@ test "a later cut is within tolerance between the waits that are tried too" {
   for stack in chosen.split.stacks {
     names = model.layer_rolls[stack.start..stack.end].map(roll => Text(entered.rolls[roll].name))
     var pile = laid_by_hand(entered, names), rested = 0
-    for minutes in model.waits {
+    for minutes in model.waits() {
       if rested >= chosen.shown_cut().minutes {
         var between = copy pile
         between.rest(F64(minutes - rested) / 2.0)
