@@ -5,6 +5,7 @@ import ./job { Millimeters, Piece, Roll }
 import ./model { Model }
 import ./plan { Plan }
 import ./recovery
+import ./safety
 import ./split { Split, Stack }
 
 // A fit that misses a measurement by more than this can't be put down to reading a ruler.
@@ -107,9 +108,10 @@ fn reasons(model: Model) -> List<Text> {
   var found = List<Text>()
   for at, roll in model.job.rolls {
     start = model.job.first_layer_of(at)
-    layer = plan.last_cut(model, Stack { start, end: start + 1 }).layers[0]
+    cuts = model.forecast_stack(Stack { start, end: start + 1 }, model.wait_count)
+    layer = cuts[cuts.size - 1].layers[0]
     for index, piece in model.job.pieces {
-      if plan.allows(model.job, piece, layer.shrinkage[index]) { continue }
+      if safety.allows(model.job, piece, layer.shrinkage[index]) { continue }
       found.push(
         "Even in a single layer of roll {json.quote(roll.name)}, piece {json.quote(piece.name)} "
           + "is off by {layer.shrinkage[index].abs()} mm: {remedy(model, piece, layer.draw_in)}."

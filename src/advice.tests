@@ -33,7 +33,7 @@ test "the advice lists the stacks, since others that are no higher can spoil pie
   expect advice[0] == "Stack height: up to 3 layers, in 2 stacks"
 
   other = model.forecast(split.evenly(each([3, 1], [2, 2]), 3))
-  expect not plan.holds_size(model.job, other[chosen.ready else panic("it has a wait")])
+  expect not safety.holds_size(model.job, other[chosen.ready else panic("it has a wait")])
   expect advice.has("Spread exactly these, in order: 1 stack of 1 layer, then 1 stack of 3 layers.")
 }
 

@@ -11,6 +11,7 @@ import ./job
 import ./model { Model }
 import ./plan
 import ./report
+import ./safety
 import ./schedule
 import ./timetable
 
@@ -44,7 +45,7 @@ fn print_plan(model: Model, as_csv: Bool) -> u8 {
     any plan.recommend(planned) returned chosen {
       identical(planned, model)
         and (result == 0) == (chosen.ready is not none)
-        and (result != 0 or plan.is_safe(model, chosen.split, chosen.shown_cut().minutes))
+        and (result != 0 or safety.is_safe(model, chosen.split, chosen.shown_cut().minutes))
         and if as_csv {
           any Stderr.write(text) returned :done { advice.announces(text, chosen) }
         } else {

@@ -3,7 +3,7 @@ import parallel
 import ./booking { Task }
 import ./job { Minutes }
 import ./model { Model }
-import ./plan { Readiness }
+import ./safety { Readiness }
 import ./split { Split, Stack }
 
 // When a stack is ready depends only on the rolls that its layers come from, so each kind is
@@ -11,7 +11,7 @@ import ./split { Split, Stack }
 pub type Needs { by_rolls: Map<List<Size>, Readiness> }
 
 spec fn is_readiness(model: Model, rolls: [Size], ready: Readiness) -> Bool {
-  plan.is_need(model, rolls, ready.need) and plan.are_long_rests(model, rolls, ready.long_rests)
+  safety.is_need(model, rolls, ready.need) and safety.are_long_rests(model, rolls, ready.long_rests)
 }
 
 pub spec fn Needs.are_for(self, model: Model) -> Bool {
@@ -22,8 +22,8 @@ pub spec fn Needs.are_for(self, model: Model) -> Bool {
 pub spec fn are_tasks_of(model: Model, split: Split, tasks: [Task]) -> Bool {
   tasks.size == split.stacks.size and every index, stack in split.stacks {
     tasks[index].spread_minutes == known_spreading(stack, model.job.minutes_per_layer)
-      and plan.is_need(model, model.rolls_in(stack), tasks[index].need)
-      and plan.are_long_rests(model, model.rolls_in(stack), tasks[index].long_rests)
+      and safety.is_need(model, model.rolls_in(stack), tasks[index].need)
+      and safety.are_long_rests(model, model.rolls_in(stack), tasks[index].long_rests)
   }
 }
 
@@ -43,7 +43,7 @@ pub fn Needs.new(model: Model, splits: [Split]) -> Needs {
     }
   }
 
-  found = parallel.map(kinds, stack => plan.readiness_of(model, stack))
+  found = parallel.map(kinds, stack => safety.readiness_of(model, stack))
   prove every index, stack in kinds { is_readiness(model, model.rolls_in(stack), found[index]) }
 
   var by_rolls = Map<List<Size>, Readiness>()
@@ -78,8 +78,8 @@ pub fn Needs.tasks(self, model: Model, split: Split) -> List<Task>? {
 
     invariant every index, task in tasks {
       if @are_for(model) {
-        plan.is_need(model, model.rolls_in(split.stacks[index]), task.need)
-          and plan.are_long_rests(model, model.rolls_in(split.stacks[index]), task.long_rests)
+        safety.is_need(model, model.rolls_in(split.stacks[index]), task.need)
+          and safety.are_long_rests(model, model.rolls_in(split.stacks[index]), task.long_rests)
       }
     }
 
@@ -96,7 +96,7 @@ pub fn Needs.tasks(self, model: Model, split: Split) -> List<Task>? {
     }
   } by {
     if @are_for(model) and are_tasks_of(model, split, others) {
-      plan.long_rests_agree(
+      safety.long_rests_agree(
         model,
         model.rolls_in(stack),
         tasks[index].long_rests,

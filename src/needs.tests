@@ -1,4 +1,5 @@
 import ./job { Job, LayerCount, Millimeters }
+import ./plan
 import ./samples { creeping_job, room_of, small_job, stable_roll, stretchy_roll }
 import ./split { evenly }
 

@@ -1,7 +1,7 @@
 // The split that has the rolls apart, each in the fewest even stacks that work for it. The advice
 // and the schedule find it in different ways, and their claims say that both try it.
 import ./model { Model }
-import ./plan { is_safe_stack }
+import ./safety { is_safe_stack }
 import ./split as splits { Split, Stack }
 
 // The roll's even stacks under this height limit, in their place in the order.

@@ -6,6 +6,7 @@ import ./advice
 import ./job { Millimeters, Roll }
 import ./model { Cut, CutLayer, Model }
 import ./plan { Plan }
+import ./safety
 import ./schedule { Schedule }
 
 // The timeline has at most this many rows before its last.
@@ -55,8 +56,8 @@ fn piece_rows(model: Model, cuts: [Cut]) -> Text {
           printf.replace_control_chars(piece.name),
           "{cut.minutes}",
           "{layer.shrinkage[at]}",
-          "{plan.tolerance_of(model.job, piece)}",
-          if plan.allows(model.job, piece, layer.shrinkage[at]) { "yes" } else { "no" },
+          "{safety.tolerance_of(model.job, piece)}",
+          if safety.allows(model.job, piece, layer.shrinkage[at]) { "yes" } else { "no" },
         ])
       }
     }
@@ -84,7 +85,7 @@ fn by_piece(model: Model, cut: Cut) -> Text {
     rows.push([
       piece.name,
       "{cut.layers.size}",
-      "{plan.tolerance_of(model.job, piece)}",
+      "{safety.tolerance_of(model.job, piece)}",
       marked(model, worst, index),
       "{worst.layer + 1}",
     ])
@@ -117,7 +118,7 @@ fn timeline(model: Model, chosen: Plan) -> Text {
     for layer in cut.layers {
       for at, shrinkage in layer.shrinkage {
         if shrinkage.abs() > worst.abs() { worst = shrinkage }
-        if not plan.allows(model.job, model.job.pieces[at], shrinkage) { spoiled += 1 }
+        if not safety.allows(model.job, model.job.pieces[at], shrinkage) { spoiled += 1 }
       }
     }
 
@@ -152,7 +153,7 @@ fn roll_of(model: Model, layer: CutLayer) -> read Roll {
 
 fn marked(model: Model, layer: CutLayer, piece: Size) -> Text {
   shrinkage = layer.shrinkage[piece]
-  if plan.allows(model.job, model.job.pieces[piece], shrinkage) {
+  if safety.allows(model.job, model.job.pieces[piece], shrinkage) {
     "{shrinkage} "
   } else {
     "{shrinkage}*"

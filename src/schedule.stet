@@ -7,6 +7,7 @@ import ./needs { Needs }
 import ./own_heights { is_own_height, is_own_split, works_at }
 import ./plan
 import ./room { Room }
+import ./safety
 import ./split as splits { Split }
 
 // There's a task and a booking for each of the split's stacks.
@@ -42,9 +43,9 @@ pub spec fn Schedule.is_sound(self, model: Model, room: Room) -> Bool {
 
 spec fn is_safe_rest(model: Model, rolls: [Size], minutes: Int) -> Bool {
   if minutes <= model.job.longest_wait() {
-    plan.is_safe_stack(model, rolls, minutes)
+    safety.is_safe_stack(model, rolls, minutes)
   } else {
-    plan.holds_after(model, rolls, minutes)
+    safety.holds_after(model, rolls, minutes)
   }
 }
 
@@ -131,7 +132,8 @@ fn outcome_for(model: Model, room: Room, known: Needs, split: Split) -> Outcome 
 }
 
 proof fn served_safely(model: Model, rolls: [Size], task: Task, booked: Booking) {
-  require plan.is_need(model, rolls, task.need), plan.are_long_rests(model, rolls, task.long_rests)
+  require safety.is_need(model, rolls, task.need),
+    safety.are_long_rests(model, rolls, task.long_rests)
   require booked.serves(task, model.waits())
 
   claim is_safe_rest(model, rolls, booked.cut_start - booked.spread_end)

@@ -2,7 +2,7 @@
 import ./job { layers_of }
 import ./model { Model }
 import ./own_heights { is_own_height, is_own_split, works_at }
-import ./plan { is_need, is_safe, is_safe_stack }
+import ./safety { is_need, is_safe, is_safe_stack }
 import ./split as splits { Split, Stack }
 
 pub type Search {
@@ -221,7 +221,7 @@ fn Search.stack_need(edit self, model: Model, stack: Stack) -> Int? {
   claim if succeeds { is_need(model, model.rolls_in(stack), result) }
 
   rolls = model.layer_rolls[stack.start..stack.end]
-  need = @needs.get_or_insert_by(rolls, () => plan.need_of(model, stack))
+  need = @needs.get_or_insert_by(rolls, () => safety.need_of(model, stack))
   if need is none {
     for run in rolls.chunks_by(roll => roll) { @hardness[run[0]] += 1.0 }
   }
