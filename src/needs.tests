@@ -3,6 +3,8 @@ import ./plan
 import ./samples { creeping_job, room_of, small_job, stable_roll, stretchy_roll }
 import ./split { evenly }
 
+pub fn simulated_layers(known: Needs) -> Int { known.by_rolls.keys().sum(rolls => rolls.size) }
+
 test "spreading is rounded up to a whole minute, but not by a float's error" {
   expect spreading_minutes(10, 1.1) == 11 and spreading_minutes(50, 1.1) == 55
   expect spreading_minutes(9, 1.1) == 10 and spreading_minutes(7, 2.0) == 14
@@ -27,7 +29,8 @@ test "each stack has its own need, and a split with a stack that has none isn't 
   job = small_job([stretchy_roll("navy", 1), stable_roll("gray", 3)])
   model = Model(Job { ..job, minutes_per_layer: 1.5 })
   (apart, together) = (evenly([1, 3], 3), evenly([4], 2))
-  needs = Needs(model, [apart, together])
+  var needs = Needs(model, :long_rests)
+  needs.simulate_all(model, [apart, together])
 
   navy_alone = plan.recommend(Model(small_job([stretchy_roll("navy", 1)])))
   expect needs.tasks(model, apart) == [
@@ -39,7 +42,9 @@ test "each stack has its own need, and a split with a stack that has none isn't 
 
 fn only_task(job: Job) -> Task {
   (model, split) = (Model(job), evenly([1], 1))
-  some([task]) = Needs(model, [split]).tasks(model, split) else panic("it's one safe stack")
+  var needs = Needs(model, :long_rests)
+  needs.simulate_all(model, [split])
+  some([task]) = needs.tasks(model, split) else panic("it's one safe stack")
   task
 }
 

@@ -1,9 +1,10 @@
 // Chooses the stacks and the wait.
 import ./job { layers_of }
 import ./model { Cut, Model }
+import ./needs { Needs }
 import ./own_heights { is_own_split }
 import ./safety { is_safe, is_within_tolerance, split_holds }
-import ./search { Search }
+import ./search
 import ./split as splits { Split }
 
 // `ready` is the index of the cut to recommend. If it's none, no split works, and this is the one
@@ -76,8 +77,8 @@ pub fn recommend(model: Model) -> Plan {
     }
   }
 
-  var search = Search(model)
-  best = search.best(model)
+  var known = Needs(model, :waits)
+  best = search.best_split(model, edit known)
   split = best?.split else splits.candidates(model.job.roll_layers(), model.job.max_stack_layers)[0]
   cuts = model.forecast(split)
   prove every rest_index, cut in cuts {

@@ -8,6 +8,9 @@ import ./split { Split, Stack }
 // tolerance again, so `long_rests` has those after which it's within tolerance.
 pub data Readiness { need: Int?, long_rests: List<Int> }
 
+// How far a stack is simulated. Only a schedule has a use for the long rests, and they take time.
+pub type Horizon = waits | long_rests
+
 // No piece in any layer of this cut shrinks or grows by more than its tolerance.
 pub spec fn is_within_tolerance(job: Job, cut: Cut) -> Bool {
   every layer in cut.layers {
@@ -59,6 +62,11 @@ pub spec fn are_long_rests(model: Model, rolls: [Size], long_rests: [Int]) -> Bo
     }
 }
 
+pub spec fn is_readiness(model: Model, rolls: [Size], horizon: Horizon, ready: Readiness) -> Bool {
+  is_need(model, rolls, ready.need)
+    and if horizon is :long_rests { are_long_rests(model, rolls, ready.long_rests) }
+}
+
 pub spec fn split_holds(model: Model, split: Split, rest_index: Int) -> Bool {
   every stack in split.stacks { stack_holds(model, model.rolls_in(stack), rest_index) }
 }
@@ -72,33 +80,18 @@ spec fn stack_holds(model: Model, rolls: [Size], rest_index: Int) -> Bool {
   }
 }
 
-pub fn need_of(model: Model, stack: Stack) -> Int? {
+pub fn readiness_of(model: Model, stack: Stack, horizon: Horizon) -> Readiness {
   require stack.start <= stack.end <= model.layer_rolls.size
 
-  claim if succeeds { is_need(model, model.rolls_in(stack), result) }
+  claim if succeeds { is_readiness(model, model.rolls_in(stack), horizon, result) }
 
-  cuts = model.forecast_stack(stack, model.wait_count)
+  rest_count = if horizon is :long_rests { model.rests.size } else { model.wait_count }
+  cuts = model.forecast_stack(stack, rest_count)
   prove every rest_index, cut in cuts {
     is_within_tolerance(model.job, cut) == stack_holds(model, model.rolls_in(stack), rest_index)
   }
 
-  first_lasting(model.job, cuts).map(ready => model.waits()[ready])
-}
-
-pub fn readiness_of(model: Model, stack: Stack) -> Readiness {
-  require stack.start <= stack.end <= model.layer_rolls.size
-
-  claim if succeeds { is_need(model, model.rolls_in(stack), result.need) }
-  claim if succeeds {
-    are_long_rests(model, model.rolls_in(stack), result.long_rests)
-  }
-
-  cuts = model.forecast_stack(stack, model.rests.size)
-  prove every rest_index, cut in cuts {
-    is_within_tolerance(model.job, cut) == stack_holds(model, model.rolls_in(stack), rest_index)
-  }
-
-  long_rests = long_rests_among(model, stack, cuts)
+  long_rests = if horizon is :long_rests { long_rests_among(model, stack, cuts) } else { [] }
   need = first_lasting(model.job, cuts[..model.wait_count]).map(ready => model.waits()[ready])
   Readiness { need, long_rests }
 }

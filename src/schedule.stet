@@ -49,14 +49,16 @@ spec fn is_safe_rest(model: Model, rolls: [Size], minutes: Int) -> Bool {
   }
 }
 
-// If a split has these tasks then the outcome says that some split is safe, and if they can be
-// booked then it's a schedule that's finished no later.
-spec fn is_no_worse(outcome: Outcome, model: Model, room: Room, tasks: List<Task>?) -> Bool {
-  if tasks is some(safe) {
-    outcome is not :none_safe
-      and if booking.book(room, model.waits(), safe) is some(bookings) {
-        outcome is :booked(chosen) and booking.finish(chosen.bookings) <= booking.finish(bookings)
-      }
+// If the split is safe then the outcome says that some split is, and if its tasks can be booked
+// then the outcome is a schedule that's finished no later.
+spec fn is_no_worse(outcome: Outcome, model: Model, room: Room, split: Split) -> Bool {
+  every tasks: List<Task> {
+    if needs.are_tasks_of(model, split, tasks) {
+      outcome is not :none_safe
+        and if booking.book(room, model.waits(), tasks) is some(bookings) {
+          outcome is :booked(chosen) and booking.finish(chosen.bookings) <= booking.finish(bookings)
+        }
+    }
   }
 }
 
@@ -66,29 +68,26 @@ pub fn choose(model: Model, room: Room) -> Outcome {
   // No split that's tried without a schedule does better.
   spec usual = splits.candidates(model.job.roll_layers(), model.job.max_stack_layers)
   claim if succeeds {
-    every split in usual {
-      is_no_worse(result, model, room, Needs(model, usual).tasks(model, split))
-    }
+    every split in usual { is_no_worse(result, model, room, split) }
   }
 
   claim if succeeds {
     every own: Split {
-      if is_own_split(model, own) {
-        is_no_worse(result, model, room, Needs(model, usual).tasks(model, own))
-      }
+      if is_own_split(model, own) { is_no_worse(result, model, room, own) }
     }
   }
 
   // So the order is never finished later than with the stacks that are recommended without one.
   claim if succeeds and plan.recommend(model) returns recommended {
-    is_no_worse(result, model, room, Needs(model, usual).tasks(model, recommended.split))
+    is_no_worse(result, model, room, recommended.split)
   }
 
   var tried = splits.candidates(model.job.roll_layers(), model.job.max_stack_layers)
 
   // These splits keep the rolls apart at every height, so the others have no new kind of stack.
-  known = Needs(model, tried)
-  by_wait = splits_by_wait(model, known)
+  var known = Needs(model, :long_rests)
+  known.simulate_all(model, tried)
+  by_wait = splits_by_wait(model, edit known)
   for done, split in by_wait {
     invariant every earlier in 0..done { tried.has(by_wait[earlier]) }
 
@@ -102,9 +101,7 @@ pub fn choose(model: Model, room: Room) -> Outcome {
   var best: Outcome = :none_safe
   for done, split in tried {
     invariant if best is :booked(chosen) { chosen.is_sound(model, room) }
-    invariant every earlier in 0..done {
-      is_no_worse(best, model, room, known.tasks(model, tried[earlier]))
-    }
+    invariant every earlier in 0..done { is_no_worse(best, model, room, tried[earlier]) }
 
     next = outcome_for(model, room, known, split)
     if next.is_better_than(best) { best = next }
@@ -114,11 +111,11 @@ pub fn choose(model: Model, room: Room) -> Outcome {
 }
 
 fn outcome_for(model: Model, room: Room, known: Needs, split: Split) -> Outcome {
-  proved require known.are_for(model)
+  proved require known.are_for(model, :long_rests)
   proved require split.fits(layers_of(model.job.rolls), model.job.max_stack_layers)
 
   claim if result is :booked(chosen) { chosen.is_sound(model, room) }
-  claim is_no_worse(result, model, room, known.tasks(model, split))
+  claim is_no_worse(result, model, room, split)
 
   tasks = known.tasks(model, split) else return :none_safe
   bookings = booking.book(room, model.waits(), tasks) else return :none_fits
@@ -177,15 +174,20 @@ spec fn are_needs_of(roll_needs: [Int?], model: Model, roll: Int) -> Bool {
 fn is_met_by(need: Int?, wait: Int) -> Bool { need is some(minutes) and minutes <= wait }
 
 // For each wait that all the rolls can meet, the rolls apart, each in the fewest stacks that do.
-fn splits_by_wait(model: Model, known: Needs) -> List<Split> {
-  proved require known.are_for(model)
+fn splits_by_wait(model: Model, edit known: Needs) -> List<Split> {
+  proved require known.are_for(model, :long_rests)
 
-  claim every split in result {
-    split.fits(layers_of(model.job.rolls), model.job.max_stack_layers)
+  claim known.are_for(model, :long_rests)
+  claim if succeeds {
+    every split in result {
+      split.fits(layers_of(model.job.rolls), model.job.max_stack_layers)
+    }
   }
 
-  claim every own: Split {
-    if is_own_split(model, own) { result.has(own) }
+  claim if succeeds {
+    every own: Split {
+      if is_own_split(model, own) { result.has(own) }
+    }
   }
 
   var by_roll = List<List<Int?>>()
@@ -194,7 +196,7 @@ fn splits_by_wait(model: Model, known: Needs) -> List<Split> {
     invariant every index, roll_needs in by_roll { are_needs_of(roll_needs, model, index) }
 
     top = model.job.greatest_height(roll)
-    by_roll.push(List.filled_by(top, below => longest_need(model, known, done, below + 1)))
+    by_roll.push(List.filled_by(top, below => longest_need(model, edit known, done, below + 1)))
   }
 
   var found = List<Split>()
@@ -210,17 +212,15 @@ fn splits_by_wait(model: Model, known: Needs) -> List<Split> {
 }
 
 // The wait that all of the roll's even stacks need, under this height limit.
-fn longest_need(model: Model, known: Needs, roll: Size, height: Size) -> Int? {
-  claim if known.are_for(model) {
+fn longest_need(model: Model, edit known: Needs, roll: Size, height: Size) -> Int? {
+  proved require known.are_for(model, :long_rests)
+
+  claim known.are_for(model, :long_rests)
+  claim if succeeds {
     is_met_by(result, model.job.longest_wait()) == works_at(model, roll, height)
   }
 
-  var longest = 0
-  for stack in own_heights.stacks_of(model, roll, height) {
-    longest = max(longest, try known.of(model, stack).need)
-  }
-
-  longest
+  known.of_all(model, own_heights.stacks_of(model, roll, height))
 }
 
 // The greatest limit that meets the wait gives a roll its fewest stacks.

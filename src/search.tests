@@ -14,9 +14,9 @@ fn order_of(rolls: [Roll], tolerance_mm: Int) -> Job {
 // The choice, and the layers that were simulated for it. Nearly all of the time goes into those.
 fn searched(job: Job) -> (Choice?, Int) {
   model = Model(job)
-  var search = Search(model)
-  best = search.best(model)
-  (best, search.needs.keys().sum(rolls => rolls.size))
+  var known = Needs(model, :waits)
+  best = best_split(model, edit known)
+  (best, needs.simulated_layers(known))
 }
 
 // A sweep is every layer of the order, once. Finding a hard roll may take one, and trying the rolls
