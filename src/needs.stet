@@ -110,6 +110,9 @@ fn Needs.hardest_in(self, model: Model, stack: Stack) -> F64 {
 
 // The index of each roll.
 pub fn Needs.hardest_rolls_first(self) -> List<Size> {
+  claim every roll in result { roll < @hardness.size }
+  claim every roll in 0..@hardness.size { result.has(roll) }
+
   List.filled_by(@hardness.size, roll => Size(roll)).sorted_by(roll => -@hardness[roll])
 }
 

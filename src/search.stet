@@ -2,7 +2,7 @@
 import ./job { layers_of }
 import ./model { Model }
 import ./needs { Needs }
-import ./own_heights { is_own_height, is_own_split, works_at }
+import ./own_heights { is_own_split }
 import ./safety { is_safe }
 import ./split as splits { Split }
 
@@ -54,72 +54,8 @@ pub fn best_split(model: Model, edit known: Needs) -> Choice? {
   }
 
   // The sort is stable, so this split comes last among those with as many stacks.
-  if rolls_apart(model, edit known) is some(own) { tried.push(own) }
+  tried.append(own_heights.splits_from(model, edit known, model.job.longest_wait()))
   best_of(model, edit known, tried.sorted_by(split => split.stacks.size))
-}
-
-// Each roll in the fewest even stacks that work for it, or none if some roll has no such stacks.
-fn rolls_apart(model: Model, edit known: Needs) -> Split? {
-  proved require known.are_for(model, :waits)
-
-  claim known.are_for(model, :waits)
-  claim if succeeds and result is some(own) { is_own_split(model, own) }
-  claim if succeeds {
-    every own: Split {
-      if is_own_split(model, own) { result == own }
-    }
-  }
-
-  // One roll with no height is enough, so they're simulated hardest first. The next loop then only
-  // looks up what was found.
-  for roll in known.hardest_rolls_first() { _ = try own_height(model, edit known, roll) }
-
-  var heights = List<Size>()
-  for roll in 0..model.job.rolls.size {
-    invariant known.are_for(model, :waits) and heights.size == roll
-    invariant every done in 0..roll { is_own_height(model, done, heights[done]) }
-
-    heights.push(try own_height(model, edit known, roll))
-    prove every done in 0..=roll { is_own_height(model, done, heights[done]) } by {
-      if done == roll {
-        own_heights.is_the_same(model, roll, heights[roll], done, heights[done])
-      }
-    }
-  }
-
-  whole = splits.apart(model.job.roll_layers(), heights)
-  proof own_heights.is_the_only_one(model, heights, whole)
-  whole
-}
-
-fn own_height(model: Model, edit known: Needs, roll: Size) -> Size? {
-  proved require known.are_for(model, :waits) and roll < model.job.rolls.size
-
-  claim known.are_for(model, :waits)
-  claim if succeeds and result is some(height) { is_own_height(model, roll, height) }
-  claim if succeeds and result is none {
-    every own: Split { not is_own_split(model, own) }
-  }
-
-  top = model.job.greatest_height(model.job.rolls[roll])
-  for height in reverse 1..top + 1 {
-    invariant known.are_for(model, :waits)
-    invariant every higher in height..=top { not works_at(model, roll, higher) }
-
-    if works(model, edit known, roll, height) { return height }
-  }
-
-  proof own_heights.needs_each_roll(model, roll)
-  none
-}
-
-fn works(model: Model, edit known: Needs, roll: Size, height: Size) -> Bool {
-  proved require known.are_for(model, :waits) and roll < model.job.rolls.size
-
-  claim known.are_for(model, :waits)
-  claim if succeeds { result == works_at(model, roll, height) }
-
-  known.of_all(model, own_heights.stacks_of(model, roll, height)) is not none
 }
 
 // The fewest stacks win, then the shortest wait, and then the split that's listed first. A split
