@@ -10,7 +10,7 @@ pub type Millimeters = Decimal(1)
 pub type Tolerance = Millimeters where 0.1 <= it <= 1000
 pub type LayerCount = Int where 1 <= it <= 100_000
 
-type Name = Text where not it.is_blank(), "can't be blank"
+pub type Name = Text where not it.is_blank(), "can't be blank"
 type Position = Meters where 0 <= it <= 1000
 type Length = Meters where 0.001 <= it <= 1000
 type Tension = F64 where 0.001 <= it <= 100_000.0
@@ -50,7 +50,7 @@ pub data Job {
   room: Room? = none,
 }
 
-Job is Json
+pub Job is Json
 
 // In minutes.
 pub fn Job.longest_wait(self) -> Int {
@@ -81,13 +81,6 @@ pub fn Job.greatest_height(self, roll: Roll) -> LayerCount {
 
   min(roll.layers, @max_stack_layers)
 }
-
-// As much of a job as it takes to name the rolls that have no test. The rest may hold anything.
-// The tests are left as text, since a Tree has a limit on its depth.
-data Listing { rolls: List<ListedRoll> }
-data ListedRoll { name: Name, recovery_tests: json.RawJson? = none }
-
-Listing is Json
 
 pub table TestFault | message: Str {
   too_few_readings  | "it needs at least three readings"
@@ -130,85 +123,10 @@ pub fn Refusal.message(self) -> Text {
   }
 }
 
-pub fn read(source: [u8]) -> Job {
-  // The job is just what the source holds.
-  claim if succeeds { identical(result, json.decode_strict<Job>(source)) }
-
-  // A roll with no test is refused by its name, whatever else is wrong with the job.
-  claim if json.decode<Listing>(source) returns listed {
-    every roll in listed.rolls {
-      if roll.is_untested() { fails :untested(names) and names.has(roll.name) }
-    }
-  }
-
-  // If not even this can be read, the strict reader says why more exactly.
-  listing = json.decode<Listing>(source) catch _ { Listing { rolls: [] } }
-  untested = untested_rolls(listing.rolls)
-  if not untested.is_empty() { fail Refusal.untested(untested) }
-
-  job = json.decode_strict<Job>(source) catch e {
-    roll = roll_with_tests_at(source, e.path) else fail Refusal.unreadable("{e}")
-    fail Refusal.unreadable_test(roll, "{e}")
-  }
-
-  check_rolls(job.rolls)
-  check_pieces(job.pieces, job.table_length_m)
-  job
-}
-
-// The name of the roll in whose tests this path lies. It's read by itself, since anything else in
-// the job may be wrong too.
-fn roll_with_tests_at(source: [u8], path: Str) -> Name? {
-  ["rolls", index, "", "recovery_tests", ..] =
-    path.split_in(ascii_set("[].")).list() else return none
-  options = json.Options { allow_duplicates: true, keep_deeper_raw: true }
-  entered = json.parse_with(source, options) catch _ { return none }
-  Name.of(Text(try entered.at("rolls").item(try index.to_int()).at("name").as_text()))
-}
-
-fn untested_rolls(rolls: [ListedRoll]) -> List<Text> {
-  claim every roll in rolls {
-    if roll.is_untested() { result.has(roll.name) }
-  }
-
-  claim every name in result {
-    any roll in rolls { roll.name == name and roll.is_untested() }
-  }
-
-  rolls.filter(roll => roll.is_untested()).map(roll => roll.name)
-}
-
-fn ListedRoll.is_untested(self) -> Bool {
-  claim if @recovery_tests is none { result }
-  claim if @recovery_tests is some(given) and given.text() == "null" { result }
-  claim if @recovery_tests is some(given) and items_of(given) is some([]) { result }
-
-  given = @recovery_tests else return true
-  not (items_of(given) else [given]).any(swatch => is_attempt(swatch))
-}
-
-// This is none if the entry isn't a list.
-fn items_of(entry: json.RawJson) -> List<json.RawJson>? {
-  if entry.text().starts_with("[") {
-    json.try_decode<List<json.RawJson>>(entry.text())
-  } else {
-    none
-  }
-}
-
-// An object with anything filled in is an attempt at a test. Its mistakes get their own refusals.
-fn is_attempt(entry: json.RawJson) -> Bool { entry.text().starts_with("\{") and has_value(entry) }
-
-// Whether there's a number, a text, a true or a false, at any depth.
-fn has_value(entry: json.RawJson) -> Bool {
-  // Without the escapes, every other part is outside the quotes. A name has a colon after it.
-  parts = entry.text().replace(`\\`, "").replace(`\"`, "").split('"').list()
-  for index in 0..parts.size by 2 {
-    if index > 0 and not parts[index].trim_start().starts_with(":") { return true }
-    if parts[index].find_in(ascii_set("0123456789tf")) is not none { return true }
-  }
-
-  false
+// Refuses a job whose fields are each in range, but make no sense together.
+pub fn Job.check(self) {
+  check_rolls(@rolls)
+  check_pieces(@pieces, @table_length_m)
 }
 
 fn check_rolls(rolls: [Roll]) {

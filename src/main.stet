@@ -8,6 +8,7 @@ import unix { Stderr }
 import ./advice
 import ./friction
 import ./job
+import ./job_file
 import ./model { Model }
 import ./plan
 import ./report
@@ -144,11 +145,11 @@ fn print_schedule(model: Model, as_csv: Bool) -> u8? {
 fn run(source: [u8], as_csv: Bool, as_schedule: Bool) -> u8 {
   // Only these two print, and only for the job that was read, so nothing is if that's refused.
   claim before print_plan(model, csv) {
-    job.read returned _ and identical(model.job, job.read(source)) and csv == as_csv
+    job_file.read returned _ and identical(model.job, job_file.read(source)) and csv == as_csv
   }
 
   claim before print_schedule(model, csv) {
-    job.read returned _ and identical(model.job, job.read(source)) and csv == as_csv
+    job_file.read returned _ and identical(model.job, job_file.read(source)) and csv == as_csv
   }
 
   claim never uses Stdout except [print_plan, print_schedule]
@@ -162,7 +163,7 @@ fn run(source: [u8], as_csv: Bool, as_schedule: Bool) -> u8 {
       or any print_schedule(_, _) returned code { code == result }
   }
 
-  model = Model(job.read(source))
+  model = Model(job_file.read(source))
   if as_schedule and print_schedule(model, as_csv) is some(exit_code) { return exit_code }
   print_plan(model, as_csv)
 }

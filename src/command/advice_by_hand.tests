@@ -4,6 +4,7 @@ import json
 import server/scenarios { run_command }
 import ./by_hand { any_job, laid_by_hand, shrinkages_by_hand }
 import ../job { Job, Piece }
+import ../job_file
 import ../main { Row, with_job_file }
 import ../model { Model }
 import ../plan
@@ -123,7 +124,7 @@ const peaking_job = `
 
 // This is why rule 1 in NOTES.md promises only the waits that are tried.
 test "a piece that peaks between two waits is out by less than 0.1 mm" {
-  entered = job.read(peaking_job)
+  entered = job_file.read(peaking_job)
   chosen = plan.recommend(Model(entered))
   expect chosen.split.stacks.size == 1 and chosen.shown_cut().minutes == 25
 

@@ -1,4 +1,5 @@
 import random
+import ./job { RecoveryTest, Roll }
 import ./samples {
   measured_swatch, roll_with, small_job, stretchy_roll, stretchy_swatch, with_entry, without_entry,
 }
@@ -110,7 +111,7 @@ test "names have to tell rolls and pieces apart" {
 
 test "a job needs rolls and pieces" {
   expect refusal_of(file_with([])) == "the job has no rolls"
-  expect check_pieces([], 4) fails :no_pieces
+  expect read(with_entry(navy_file, "pieces", "[]")) fails :no_pieces
 }
 
 test "a misspelled field or a number out of range is refused by its path" {
