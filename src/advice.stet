@@ -1,20 +1,13 @@
-// Puts a plan into words: what to do, or why nothing works, and what to be wary of.
+// Puts a plan into words: what to do, or why nothing works, and then any warnings.
 import json
 import printf
-import ./job { Millimeters, Piece, Roll }
+import ./durations { duration }
+import ./job { Millimeters, Piece }
 import ./model { Model }
 import ./plan { Plan }
-import ./recovery
 import ./safety
 import ./split { Split, Stack }
-
-// A fit that misses a measurement by more than this can't be put down to reading a ruler.
-const max_miss_mm = 1.0
-
-// As a rule of thumb, a reading leaves too long a gap if it's past this many minutes, and past this
-// multiple of the time before it.
-const early_minutes = 10.0
-const max_time_ratio = 30.0
+import ./warnings
 
 // The text begins by giving the plan's stacks and the shown cut's wait, or by saying that none
 // work and that the figures aren't to be followed.
@@ -56,29 +49,10 @@ fn remarks(model: Model, chosen: Plan) -> List<Text> {
     [stack_list(chosen.split)]
   }
 
-  for index, roll in model.job.rolls {
-    miss = model.cloths[index].fabric.worst_miss_mm(roll.recovery_tests)
-    advice.append(warnings(roll, miss, [chosen.shown_cut().minutes]))
-  }
-
+  // Every roll is cut after the one wait.
+  wait: List<Int> = [chosen.shown_cut().minutes]
+  advice.append(warnings.for_job(model, List.filled(model.job.rolls.size, wait)))
   advice
-}
-
-pub fn duration(minutes: Int) -> Text {
-  claim if 0 <= minutes < 60 { result == "{minutes} min" }
-  claim every hours in 1..=10_000 + 366 * 24 {
-    every rest in 0..60 {
-      if minutes == 60 * hours + rest {
-        result == if rest == 0 { "{hours} h" } else { "{hours} h {rest} min" }
-      }
-    }
-  }
-
-  match (minutes / 60, minutes % 60) {
-    (0, _) => "{minutes} min"
-    (hours, 0) => "{hours} h"
-    (hours, rest) => "{hours} h {rest} min"
-  }
 }
 
 fn instructions(split: Split, minutes: Int) -> Text {
@@ -135,41 +109,4 @@ fn remedy(model: Model, piece: Piece, draw_in: Millimeters) -> Text {
 pub fn contents(model: Model, stack: Stack) -> Text {
   runs = model.layer_rolls[stack.start..stack.end].chunks_by(roll => roll)
   runs.map(run => "{run.size} of {model.job.rolls[run[0]].name}").join(", ")
-}
-
-// `waits` are those after which the roll's layers are cut.
-pub fn warnings(roll: Roll, miss_mm: F64, waits: [Int]) -> List<Text> {
-  var found = List<Text>()
-  name = json.quote(roll.name)
-  if miss_mm > max_miss_mm {
-    found.push(
-      "Warning: the model misses a measurement of roll {name} by {miss_mm.to_fixed(1)} mm. Check its tests."
-    )
-  }
-
-  var earlier = 0.0
-  for later in recovery.times_read(roll.recovery_tests) {
-    if is_long_gap(earlier, later) {
-      found.push(
-        "Warning: roll {name} has no reading between {earlier} and {later} min, so the wait may be too short."
-      )
-    }
-
-    earlier = later
-  }
-
-  (first, last) = recovery.reading_span(roll.recovery_tests)
-  for wait in waits {
-    if first <= F64(wait) <= last { continue }
-    found.push(
-      "Warning: the readings of roll {name} cover {first} to {last} min, so its state after {duration(wait)} is a guess."
-    )
-  }
-
-  found
-}
-
-// The last factor allows for rounding, since with floats 30 times 4.1 is just under 123.
-fn is_long_gap(earlier: F64, later: F64) -> Bool {
-  later > early_minutes and later > earlier * max_time_ratio * (1.0 + 2.0 * F64.epsilon())
 }

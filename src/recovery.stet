@@ -49,18 +49,6 @@ pub fn times_read(tests: [RecoveryTest]) -> List<F64> {
   tests.flat_map(swatch => swatch.readings.map(reading => reading.minutes)).sorted_by(time => time)
 }
 
-// The times of the first and the last reading, in minutes.
-pub fn reading_span(tests: [RecoveryTest]) -> (F64, F64) {
-  var first = F64.infinity(), last = 0.0
-  for swatch in tests {
-    for reading in swatch.readings {
-      (first, last) = (min(first, reading.minutes), max(last, reading.minutes))
-    }
-  }
-
-  (first, last)
-}
-
 // Finds the fabric that is closest to all of the tests together, by least squares.
 pub fn fit(tests: [RecoveryTest]) -> Fabric {
   require tests.any(swatch => not swatch.readings.is_empty())
@@ -123,7 +111,8 @@ fn samples_of(tests: [RecoveryTest]) -> List<Sample> {
 // The slowest comes first, so that where the readings leave a choice, the fit leans toward slow
 // recovery and a longer wait.
 fn damper_times(tests: [RecoveryTest]) -> List<F64> {
-  (first, last) = reading_span(tests)
+  read_at = times_read(tests)
+  (first, last) = (read_at[0], read_at[read_at.size - 1])
   var times = List<F64>(), minutes = first
   while minutes <= last * slowest_damper {
     times.push(minutes)

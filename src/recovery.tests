@@ -75,7 +75,7 @@ test "tests that cover different times are fitted as one, in either order" {
   late = measured_swatch(530.0, [(600.0, 505.0), (1500.0, 502.5), (4000.0, 500.5)])
   tests = each([early, late], [late, early])
   fabric = fit(tests)
-  expect reading_span(tests) == (1.0, 4000.0)
+  expect times_read(tests) == [1.0, 3.0, 10.0, 600.0, 1500.0, 4000.0]
   for reading in early.readings + late.readings {
     expect (500.0 + 500.0 * fabric.strain_left(20.0, reading.minutes) - reading.mm).abs() < 0.2
   }

@@ -3,6 +3,7 @@ import csv
 import printf
 import unicode
 import ./advice
+import ./durations { duration }
 import ./job { Millimeters, Roll }
 import ./model { Cut, CutLayer, Model }
 import ./plan { Plan }
@@ -16,7 +17,7 @@ pub fn text(model: Model, chosen: Plan) -> Text {
   cut = chosen.shown_cut()
   [
     by_stack(model, chosen),
-    "Shrinkage in mm if cut after {advice.duration(cut.minutes)}. "
+    "Shrinkage in mm if cut after {duration(cut.minutes)}. "
       + "A negative number is growth, and * is out of tolerance.\n",
     by_piece(model, cut),
     by_layer(model, chosen),
@@ -123,7 +124,7 @@ fn timeline(model: Model, chosen: Plan) -> Text {
     }
 
     total = cut.layers.size * model.job.pieces.size
-    rows.push([advice.duration(cut.minutes), "{worst}", "{spoiled} of {total}"])
+    rows.push([duration(cut.minutes), "{worst}", "{spoiled} of {total}"])
   }
 
   "By wait\n" + format_table(rows, 0)

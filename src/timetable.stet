@@ -1,17 +1,19 @@
 // Puts a schedule into words.
 import printf
-import ./advice { duration }
+import ./advice
 import ./booking
+import ./durations { duration }
 import ./model { Model }
 import ./room { ClockTime, day_of, minutes_per_day }
 import ./schedule { Schedule }
+import ./warnings
 
 pub const none_fits = "No schedule fits the room's hours.\n"
 
 pub fn text(model: Model, chosen: Schedule) -> Text {
   var lines: List<Text> = [headline(chosen)]
   for index in 0..chosen.bookings.size { lines.push(stack_line(model, chosen, index)) }
-  lines.append(warnings(model, chosen))
+  lines.append(warnings.for_job(model, rests_by_roll(model, chosen)))
 
   // The lines have names in them, which could hold control characters.
   lines.map(line => "{printf.replace_control_chars(line)}\n").join("")
@@ -34,7 +36,8 @@ fn stack_line(model: Model, chosen: Schedule, index: Size) -> Text {
 fn day_and_time(minute: Int) -> Text { "day {day_of(minute)} {time_of_day(minute)}" }
 fn time_of_day(minute: Int) -> ClockTime { ClockTime { minute: minute % minutes_per_day } }
 
-fn warnings(model: Model, chosen: Schedule) -> List<Text> {
+// The different rests of each roll's stacks, shortest first.
+fn rests_by_roll(model: Model, chosen: Schedule) -> List<List<Int>> {
   var rests = List.filled(model.job.rolls.size, Set<Int>())
   for index, stack in chosen.split.stacks {
     for roll in model.layer_rolls[stack.start..stack.end] {
@@ -42,11 +45,5 @@ fn warnings(model: Model, chosen: Schedule) -> List<Text> {
     }
   }
 
-  var found = List<Text>()
-  for index, roll in model.job.rolls {
-    miss = model.cloths[index].fabric.worst_miss_mm(roll.recovery_tests)
-    found.append(advice.warnings(roll, miss, rests[index].keys().sorted()))
-  }
-
-  found
+  rests.map(different => different.keys().sorted())
 }
