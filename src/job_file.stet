@@ -18,8 +18,10 @@ pub fn read(source: [u8]) -> Job {
   // The job is just what the source holds.
   claim if succeeds { identical(result, json.decode_strict<Job>(source)) }
 
-  // A roll with no test is refused by its name, whatever else is wrong with the job.
-  claim if json.parse_with(source, loosely) returns file
+  // A roll with no test is refused by its name, whatever else is wrong with the job. The options
+  // are repeated here, so that a stricter `loosely` couldn't narrow this claim unnoticed.
+  spec any_json = json.Options { allow_duplicates: true, max_depth: 3, keep_deeper_raw: true }
+  claim if json.parse_with(source, any_json) returns file
       and file.root().decode<Listing>() returns listed {
     every roll in listed.rolls {
       if roll.is_untested() { fails :untested(names) and names.has(roll.name) }
