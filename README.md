@@ -124,7 +124,7 @@ The proofs are about the answer that the program works out, and "within toleranc
 
 **The finer points of choosing a split are only tested.** These are the spacing of the waits, that stacks are even, that a roll with its own height gets the very stacks that were tried for it, how ties are broken, and the split that a schedule adds for each wait. The choices are compared with slow, plain models of the rules.
 
-**So are the finer points of booking,** against such a model too. These are the time that spreading takes, that each stack gets the earliest start, table and cut, that no rest past `max_wait_hours` that's allowed is overlooked, and that "No schedule fits" is said only when none does. Other tests check that days off change nothing without `--schedule`.
+**The finer points of booking are only tested,** also against a slow model. These are the time that spreading takes, that each stack gets the earliest start, table and cut, that no rest past `max_wait_hours` that's allowed is overlooked, and that "No schedule fits" is said only when none does. Other tests check that days off change nothing without `--schedule`.
 
 **Reading the file is only tested,** apart from the refusal above. That covers the room, other blanks such as `[{}]` or a form full of nulls, the other refusals, that a roll's name reaches the printed message, and which of the exit codes 1 to 3 a failure gets.
 
