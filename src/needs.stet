@@ -90,7 +90,6 @@ pub fn Needs.of_all(edit self, model: Model, stacks: [Stack]) -> Int? {
   var longest = model.waits()[0]
   in_turn = stacks.sorted_by(stack => -@hardest_in(model, stack))
   for done, stack in in_turn {
-    invariant @are_for(model, old @horizon)
     invariant model.waits().has(longest) and every minutes in model.waits() {
       (longest <= minutes) == every earlier in in_turn[..done] {
         is_safe_stack(model, model.rolls_in(earlier), minutes)

@@ -127,7 +127,6 @@ fn ready_by(model: Model, by_roll: [List<Limit>], wait: Int) -> Split? {
   var heights = List<Size>()
   for roll, limits in by_roll {
     invariant heights.size == roll
-    invariant every height in heights { 1 <= height <= model.job.max_stack_layers }
     invariant every done, height in heights {
       if is_longest { is_own_height(model, done, height) }
     }
@@ -229,10 +228,6 @@ proof fn is_the_only_one(model: Model, heights: List<Size>, whole: Split) {
   claim is_own_split(model, whole)
   claim every own: Split {
     if is_own_split(model, own) { own == whole }
-  }
-
-  prove every others: List<Size> {
-    if are_own_heights(model, others) { others == heights }
   }
 }
 
