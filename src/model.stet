@@ -89,7 +89,11 @@ pub fn Model.new(take job: Job) -> Model {
   Model { job, cloths, layer_rolls, rests, wait_count: waits.size }
 }
 
-pub fn Model.waits(self) -> [Int] { @rests[..@wait_count] }
+pub fn Model.waits(self) -> [Int] {
+  claim result.size == @wait_count and rises_to(result, @job.longest_wait())
+
+  @rests[..@wait_count]
+}
 
 // Returns a cut of the whole order for each wait. Every stack has a table to itself.
 pub fn Model.forecast(self, split: Split) -> List<Cut> {

@@ -67,6 +67,9 @@ fn Needs.of(edit self, model: Model, stack: Stack) -> Int? {
   horizon = @horizon
   rolls = model.layer_rolls[stack.start..stack.end]
   need = @by_rolls.get_or_insert_by(rolls, () => safety.readiness_of(model, stack, horizon)).need
+
+  // Without this step, the proof takes a long search.
+  prove @are_for(model, horizon)
   if need is none {
     for run in rolls.chunks_by(roll => roll) { @hardness[run[0]] += 1.0 }
   }

@@ -47,7 +47,7 @@ pub fn splits_from(model: Model, edit known: Needs, shortest_wait: Int) -> List<
     prove every index, found in by_roll {
       if index == roll { are_limits_of(found, model, index) }
     } by {
-      if index == roll { is_the_same(model, roll, stored, index, found) }
+      if index == roll { are_the_same_limits(model, roll, stored, index, found) }
     }
   }
 
@@ -126,12 +126,24 @@ fn ready_by(model: Model, by_roll: [List<Limit>], wait: Int) -> Split? {
 
   var heights = List<Size>()
   for roll, limits in by_roll {
+    // Each height keeps to the job's limit, and for the longest wait it's the roll's own.
     invariant heights.size == roll
-    invariant every done, height in heights {
-      if is_longest { is_own_height(model, done, height) }
+    invariant every height in heights { 1 <= height <= model.job.max_stack_layers }
+    invariant every done in 0..roll {
+      if is_longest { is_own_height(model, done, heights[done]) }
     }
 
     heights.push(try limits.first_where(limit => limit.need <= wait)?.height)
+
+    // Without these steps, the proof takes a long search.
+    prove if is_longest { is_own_height(model, roll, heights[roll]) }
+    prove every done in 0..=roll {
+      if is_longest { is_own_height(model, done, heights[done]) }
+    } by {
+      if is_longest and done == roll {
+        is_the_same_height(model, roll, heights[roll], done, heights[done])
+      }
+    }
   }
 
   whole = splits.apart(model.job.roll_layers(), heights)
@@ -198,8 +210,20 @@ fn known_apart(model: Model, heights: [Size]) -> Split? {
   splits.apart(model.job.roll_layers(), heights)
 }
 
-// The prover doesn't find this by itself inside a loop.
-proof fn is_the_same(
+// The prover doesn't find these two by itself inside a loop.
+proof fn is_the_same_height(
+  model: Model,
+  roll: Int,
+  height: Size,
+  same_roll: Int,
+  same_height: Size,
+) {
+  require roll == same_roll, height == same_height, is_own_height(model, roll, height)
+
+  claim is_own_height(model, same_roll, same_height)
+}
+
+proof fn are_the_same_limits(
   model: Model,
   roll: Int,
   limits: [Limit],
